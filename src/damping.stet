@@ -1,0 +1,47 @@
+// Flap damping: each switch adds to a penalty that decays, and two thresholds decide from it
+// whether a link is suppressed.
+
+pub type Points = Int where it > 0, "must be more than 0"
+pub type HalfLife = Duration where it > 0s
+
+pub data Policy {
+  penalty: Points,  // what each switch adds
+  half_life: HalfLife,
+  suppress_above: Points,
+  resume_below: Points,
+}
+
+// The penalty is stored as it stood at the last switch, and not decayed at each probe, so rounding
+// doesn't build up and the result doesn't depend on how often the link is probed.
+pub type Damper {
+  pub readonly last_penalty: F64 = 0.0,
+  pub readonly last_switch: MonotonicTime = MonotonicTime.distant_past(),
+  pub readonly is_suppressed: Bool = false,
+}
+
+pub fn Damper.new() -> Damper { Damper {} }
+
+pub fn Damper.penalty(self, policy: Policy, now: MonotonicTime) -> F64 {
+  half_lives = (now - @last_switch).float_seconds() / policy.half_life.float_seconds()
+  @last_penalty * F64(0.5).pow(half_lives)
+}
+
+// Lifts the suppression if the penalty has decayed far enough.
+pub fn Damper.cool(edit self, policy: Policy, now: MonotonicTime) {
+  claim @is_suppressed
+    == (old @is_suppressed and not (@penalty(policy, now) < F64(policy.resume_below)))
+  claim identical(self, Damper { ..old self, is_suppressed: @is_suppressed })
+
+  if @penalty(policy, now) < F64(policy.resume_below) { @is_suppressed = false }
+}
+
+// Adds the penalty for one switch.
+pub fn Damper.penalize(edit self, policy: Policy, now: MonotonicTime) {
+  claim identical(@last_penalty, (old self).penalty(policy, now) + F64(policy.penalty))
+  claim @last_switch == now
+  claim @is_suppressed == (old @is_suppressed or @last_penalty > F64(policy.suppress_above))
+
+  @last_penalty = @penalty(policy, now) + F64(policy.penalty)
+  @last_switch = now
+  if @last_penalty > F64(policy.suppress_above) { @is_suppressed = true }
+}
