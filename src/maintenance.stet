@@ -1,0 +1,44 @@
+// Maintenance windows. They may be in any order, and may overlap or touch.
+
+// A window includes its start, and not its end.
+pub data Window { start: Moment, end: Moment } where start < end
+
+// How a probe stands to its link's windows. `ended` is for the first probe after one.
+pub type Phase = clear | during | ended
+
+pub fn covers(windows: [Window], moment: Moment) -> Bool {
+  claim result == any window in windows { window.start <= moment < window.end }
+
+  windows.any(window => window.start <= moment < window.end)
+}
+
+// Returns the earliest end of a window that's later than `moment`.
+pub fn next_end(windows: [Window], moment: Moment) -> Moment? {
+  claim (result is none) == every window in windows { window.end <= moment }
+  claim if result is some(end) {
+    end > moment and any window in windows { window.end == end }
+  }
+
+  claim if result is some(end) {
+    every window in windows { window.end <= moment or end <= window.end }
+  }
+
+  windows.map(window => window.end).filter(end => end > moment).min()
+}
+
+// A probe that began in a window says nothing about the link after it, and one that finished in a
+// window may have been spoiled by the work. So both count as `during`.
+pub fn phase(
+  windows: [Window],
+  previous_start: Moment,
+  started: Moment,
+  finished: Moment,
+) -> Phase {
+  claim (result is :during) == (covers(windows, started) or covers(windows, finished))
+  claim if result is not :during {
+    (result is :ended) == any window in windows { previous_start < window.end <= started }
+  }
+
+  if covers(windows, started) or covers(windows, finished) { return :during }
+  if next_end(windows, previous_start) is some(end) and end <= started { :ended } else { :clear }
+}
