@@ -1,0 +1,98 @@
+// Decides, from each probe of a link, whether the team is told. Nothing here reads a clock or calls
+// a server.
+import ./damping { Damper, Policy }
+import ./maintenance { Window }
+
+pub type State = up | down
+
+// Why a notice is sent.
+pub type Reason = first_probe | switched | suppression_lifted | window_ended
+
+// Windows go by the wall clock. Penalties go by `tick`, so that setting the date can't change them.
+pub data Probe { state: State, started: Moment, finished: Moment, tick: MonotonicTime }
+
+pub type Link {
+  pub readonly state: State? = none,  // what the last probe found
+  pub readonly told: State? = none,   // what the last notice said
+  pub readonly damper: Damper,
+  pub readonly last_started: Moment,  // when the last probe began, or else the watch
+}
+
+pub fn Link.new(now: Moment) -> Link { Link { damper: Damper.new(), last_started: now } }
+
+spec fn is_in_window(probe: Probe, windows: [Window]) -> Bool {
+  any window in windows {
+    window.start <= probe.started < window.end or window.start <= probe.finished < window.end
+  }
+}
+
+spec fn is_first_after_window(link: Link, probe: Probe, windows: [Window]) -> Bool {
+  not is_in_window(probe, windows)
+    and any window in windows { link.last_started < window.end <= probe.started }
+}
+
+// Takes in a probe. If the team has to be told the state that it found, this returns why.
+pub fn Link.observe(edit self, probe: Probe, windows: [Window], policy: Policy) -> Reason? {
+  spec in_window = is_in_window(probe, windows)
+  spec after_window = is_first_after_window(old self, probe, windows)
+  spec outlasted = after_window and probe.state is :down
+  spec earns =
+    not in_window and not after_window and (old @state) is some(last) and last != probe.state
+
+  // An outage that outlasts a window is reported, whatever else holds.
+  claim if outlasted { result == :window_ended }
+
+  // Nothing is sent during a window, and nothing else while the link is suppressed.
+  claim if in_window or (@damper.is_suppressed and not outlasted) { result is none }
+
+  // Otherwise the team is never left with a wrong state, and isn't told what it already knows.
+  claim if not in_window and not @damper.is_suppressed { @told == probe.state }
+  claim if old @told == probe.state and not outlasted { result is none }
+  claim @told == if result is none { old @told } else { probe.state }
+
+  // Each switch outside a window adds one penalty, and nothing else does.
+  claim if earns {
+    @damper.last_switch == probe.tick
+      and identical(
+        @damper.last_penalty,
+        (old @damper).penalty(policy, probe.tick) + F64(policy.penalty),
+      )
+  } else {
+    @damper.last_switch == old @damper.last_switch
+      and identical(@damper.last_penalty, old @damper.last_penalty)
+  }
+
+  // Suppression begins above one threshold, and ends below the other.
+  claim @damper.is_suppressed
+    == ((earns and @damper.last_penalty > F64(policy.suppress_above))
+      or (old @damper.is_suppressed
+        and not ((old @damper).penalty(policy, probe.tick) < F64(policy.resume_below))))
+  claim @state == probe.state and @last_started == probe.started
+
+  phase = maintenance.phase(windows, @last_started, probe.started, probe.finished)
+  has_switched = @state is some(last) and last != probe.state
+  was_suppressed = @damper.is_suppressed
+  @state = probe.state
+  @last_started = probe.started
+
+  // A switch that's found as a window ends happened during it, so it's free too.
+  @damper.cool(policy, probe.tick)
+  if has_switched and phase is :clear { @damper.penalize(policy, probe.tick) }
+
+  is_news = not @damper.is_suppressed and @told != probe.state
+  reason: Reason = match phase {
+    :during => return none
+    :ended if probe.state is :down or is_news => :window_ended
+    :ended | :clear if not is_news => return none
+    else => if @told is none {
+      :first_probe
+    } else if was_suppressed {
+      :suppression_lifted
+    } else {
+      :switched
+    }
+  }
+
+  @told = probe.state
+  reason
+}

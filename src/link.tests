@@ -1,0 +1,118 @@
+const policy = Policy { penalty: 1000, half_life: 4m, suppress_above: 2000, resume_below: 700 }
+
+fn minute(n: Int) -> Moment { Moment.epoch() + 1m * n }
+
+fn between(start: Int, end: Int) -> Window { Window { start: minute(start), end: minute(end) } }
+
+// Probes once a minute, from minute 0. In `history`, ^ is up and _ is down.
+fn notices(history: Str, windows: [Window] = []) -> Text {
+  var link = Link.new(minute(0)), sent = List<Text>()
+  start = Clock.monotonic()
+  for at, mark in history.bytes {
+    state: State = if mark == '^' { :up } else { :down }
+    probe = Probe { state, started: minute(at), finished: minute(at), tick: start + 1m * at }
+    if link.observe(probe, windows, policy) is some(reason) {
+      sent.push("{at} {state.name} {reason.name}")
+    }
+  }
+
+  sent.join(", ")
+}
+
+// The third switch, at minute 3, takes the penalty to 2,548, which is under 700 by minute 11.
+const flapping = "0 up first_probe, 1 down switched, 2 up switched"
+
+test "the first state is sent, and then each switch" {
+  expect notices("^^^") == "0 up first_probe"
+  expect notices("__^^") == "0 down first_probe, 2 up switched"
+}
+
+test "when suppression lifts, the state is sent only if it differs from the last one sent" {
+  expect notices("^_^________") == flapping
+  expect notices("^_^___________") == "{flapping}, 11 down suppression_lifted"
+  expect notices("^_^_^^^^^^^^^^^^^^^^") == flapping
+}
+
+test "a link that keeps flapping stays quiet" { expect notices("^_".repeat(200)) == flapping }
+
+test "flapping in a window sends nothing, and isn't held against the link afterward" {
+  expect notices("^_^_^_^_^_^", [between(1, 8)])
+    == "0 up first_probe, 9 down switched, 10 up switched"
+}
+
+test "an outage that outlasts a window is reported once, even if it was already known" {
+  expect notices("^^_____", [between(1, 4)]) == "0 up first_probe, 4 down window_ended"
+  expect notices("_______", [between(1, 4)]) == "0 down first_probe, 4 down window_ended"
+}
+
+test "an outage that outlasts a window is reported while suppressed, and its end when that lifts" {
+  // The switch at minute 7 takes the penalty back to 2,274, which is under 700 by minute 14.
+  expect notices("^_^____^^^^^^^^^^^^^", [between(4, 6)])
+    == "{flapping}, 6 down window_ended, 14 up suppression_lifted"
+}
+
+test "a link that was mended in a window is reported up when it ends" {
+  expect notices("__^^^", [between(1, 4)]) == "0 down first_probe, 4 up window_ended"
+}
+
+test "suppression that lifts in a window sends nothing until the window ends" {
+  expect notices("^_^___________________", [between(5, 20)]) == "{flapping}, 20 down window_ended"
+}
+
+test "a watch that begins in a window sends its first state when that ends" {
+  expect notices("^^^^", [between(-5, 2)]) == "2 up window_ended"
+  expect notices("^^", [between(-5, -2)]) == "0 up first_probe"
+}
+
+// ## A model, written from the spec's words
+
+data Minute { is_up: Bool, is_maintenance: Bool }
+
+// Keeps every switch, and adds up what's left of each one's penalty.
+fn model(minutes: [Minute]) -> List<(Int, Bool)> {
+  var switches = List<Int>(), sent = List<(Int, Bool)>(), is_quiet = false
+  for now, this in minutes {
+    window_just_ended = now > 0 and minutes[now - 1].is_maintenance and not this.is_maintenance
+    var penalty = 0.0
+    for then in switches { penalty += 1000.0 / F64(2.0).pow(F64(now - then) / 4.0) }
+    if penalty < 700.0 { is_quiet = false }
+    if this.is_maintenance { continue }
+
+    if now > 0 and this.is_up != minutes[now - 1].is_up and not window_just_ended {
+      switches.push(now)
+      if penalty + 1000.0 > 2000.0 { is_quiet = true }
+    }
+
+    differs = sent.last().map(last => last.1) != this.is_up
+    if (window_just_ended and not this.is_up) or (differs and not is_quiet) {
+      sent.push((now, this.is_up))
+    }
+  }
+
+  sent
+}
+
+type Length = Int where 1 <= it <= 12
+
+test "a link sends what the model does" (stretches: List<(Minute, Length, Bool)>) {
+  var minutes = List<Minute>(), windows = List<Window>()
+  for (kind, length, flaps) in stretches {
+    if kind.is_maintenance {
+      windows.insert(0, between(minutes.size, minutes.size + length))
+    }
+
+    for i in 0..length {
+      minutes.push(Minute { ..kind, is_up: kind.is_up != (flaps and i % 2 == 1) })
+    }
+  }
+
+  var link = Link.new(minute(0)), sent = List<(Int, Bool)>()
+  start = Clock.monotonic()
+  for at, this in minutes {
+    state: State = if this.is_up { :up } else { :down }
+    probe = Probe { state, started: minute(at), finished: minute(at) + 1s, tick: start + 1m * at }
+    if link.observe(probe, windows, policy) is not none { sent.push((at, this.is_up)) }
+  }
+
+  expect sent == model(minutes)
+}
