@@ -1,0 +1,94 @@
+// Reads the operator's file, and checks all of it before any link is probed.
+import json { Json }
+import settings
+import system { Setting }
+import time
+import ./damping { Points, Policy }
+import ./maintenance { Window }
+
+pub data Config { interval: Period, timeout: Period, policy: Policy, sites: List<Site> }
+pub data Site { name: Text, health_url: Url, windows: List<Window> }
+pub type Period = Duration where it > 0s
+
+pub data Invalid { reason: LogLine }
+
+pub Invalid is Shown {
+  fn text(self) -> LogLine { @reason }
+}
+
+// ## The file, as it's written
+
+pub data File is Json {
+  probe: ProbeEntry = ProbeEntry {},
+  damping: DampingEntry,
+  links: List<LinkEntry>,
+  windows: List<WindowEntry> = [],
+}
+
+data ProbeEntry is Json { interval: Text = "10s", timeout: Text = "3s" }
+
+data DampingEntry is Json {
+  penalty: Points,
+  half_life: Text,
+  suppress_above: Points,
+  resume_below: Points,
+} where resume_below < suppress_above, "resume_below must be less than suppress_above"
+
+type Name = Text where not it.is_blank(), "can't be blank"
+data LinkEntry is Json { name: Name, url: Setting }
+
+// A window with no `links` is for all of them.
+data WindowEntry is Json { start: Moment, end: Moment, links: List<Text>? = none }
+  where start < end, "a window must end after it starts"
+
+pub fn File.check(self) -> Config {
+  if @links.is_empty() { fail Invalid { reason: "there are no links to watch" } }
+
+  var names = Set<Text>()
+  for link in @links {
+    if not names.add(link.name) { fail Invalid { reason: "two links are named {link.name}" } }
+  }
+
+  for window in @windows { window.check(names) }
+
+  var sites = List<Site>()
+  for link in @links {
+    health_url = settings.parse_url(link.url)
+      else fail Invalid { reason: "the url of {link.name} must be an http or https address" }
+    sites.push(Site { name: link.name, health_url, windows: windows_of(link.name, @windows) })
+  }
+
+  Config {
+    interval: period("probe.interval", @probe.interval),
+    timeout: period("probe.timeout", @probe.timeout),
+    policy: Policy {
+      penalty: @damping.penalty,
+      half_life: period("damping.half_life", @damping.half_life),
+      suppress_above: @damping.suppress_above,
+      resume_below: @damping.resume_below,
+    },
+    sites,
+  }
+}
+
+fn WindowEntry.check(self, known: Set<Text>) {
+  names = @links else return
+  if names.is_empty() {
+    fail Invalid { reason: "the window at {@start} has an empty list of links" }
+  }
+
+  if names.first_where(name => not known.has(name)) is some(name) {
+    fail Invalid { reason: "the window at {@start} names {name}, which isn't a link" }
+  }
+}
+
+fn windows_of(name: Str, entries: [WindowEntry]) -> List<Window> {
+  entries
+    .filter(entry => entry.links is not some(names) or names.has(name))
+    .map(entry => Window { start: entry.start, end: entry.end })
+}
+
+fn period(field: Str, text: Str) -> Period {
+  if time.parse_duration(text) is some(length) and length > 0s { return length }
+  fail Invalid { reason: "{field} must be a length of time above 0, such as 30s or 15m" }
+}

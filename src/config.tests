@@ -1,0 +1,68 @@
+import system { FakeDisk }
+
+const example = """
+  \{
+    "probe": \{"interval": "30s"},
+    "damping": \{"penalty": 1000, "half_life": "15m", "suppress_above": 2000, "resume_below": 750},
+    "links": [
+      \{"name": "leeds", "url": "http://leeds.example/health"},
+      \{"name": "york", "url": "https://york.example/health"}
+    ],
+    "windows": [
+      \{"start": "2027-03-01T01:00:00Z", "end": "2027-03-01T02:00:00Z", "links": ["york"]},
+      \{"start": "2027-03-02T01:00:00+01:00", "end": "2027-03-02T03:00:00+01:00"}
+    ]
+  }
+  """
+
+with Fs, Disk, FileInfo, FileControl = FakeDisk.new()
+
+fn read(text: Str) -> Config {
+  Fs.files["links.json"] = copy text.bytes
+  settings.load(() => settings.read_json<File>("links.json")).check()
+}
+
+// Returns the complaint about the example with one part of it replaced.
+fn complaint(part: Str, replacement: Str) -> Text {
+  _ = read(example.replace(part, replacement)) catch e { return "{e}" }
+  "accepted"
+}
+
+test "the numbers are read, and a timeout that's left out is 3 s" {
+  config = read(example)
+  expect config.interval == 30s and config.timeout == 3s
+  expect config.policy
+    == Policy { penalty: 1000, half_life: 15m, suppress_above: 2000, resume_below: 750 }
+}
+
+test "a window is for the links that it names, or else for all" {
+  sites = read(example).sites
+  expect sites.map(site => site.name) == ["leeds", "york"]
+  expect sites[0].windows.map(window => "{window.end}") == ["2027-03-02T02:00:00.000Z"]
+  expect sites[1].windows.map(window => window.end - window.start) == [1h, 2h]
+}
+
+test "numbers that can't work are refused" {
+  expect complaint("750", each("2000", "2001")).contains("resume_below must be less")
+  expect complaint(each("750", "1000"), each("0", "-1")).contains("must be more than 0")
+  expect complaint("15m", each("0s", "-1m", "15", "soon")).contains("damping.half_life")
+  expect complaint("30s", "0s").contains("probe.interval")
+}
+
+test "a mistake in a link or a window is refused" {
+  expect complaint(`"leeds"`, `"york"`) == "two links are named york"
+  expect complaint(`"leeds"`, `" "`).contains("can't be blank")
+  expect complaint("http://", "ftp://").contains("the url of leeds")
+  expect complaint(`["york"]`, `["yrok"]`).contains("names yrok, which isn't a link")
+  expect complaint(`["york"]`, "[]").contains("an empty list of links")
+  expect complaint("T02:00", each("T01:00", "T00:00")).contains("must end after it starts")
+}
+
+test "a misspelled field is refused, so it can't widen a window to every link" {
+  expect complaint(`"links": ["york"]`, `"link": ["york"]`).contains("link isn't allowed here")
+}
+
+test "a file with no links is refused" {
+  (before, _) = example.cut_text(`"links"`)
+  expect read(before + `"links": []}`) fails Invalid { .. }
+}
