@@ -2,9 +2,11 @@
 //
 // Watches the links to branch sites, and pages the team when one goes down or comes back.
 import cli
+import client
 import io
 import settings
 import ./config { Config }
+import ./watch
 
 // Watches site links, and pages the team when one goes down or comes back.
 data Options {
@@ -20,6 +22,9 @@ fn load_config() -> Config {
 fn main() -> u8 {
   _ = cli.read<Options>("linkwatch") catch e { return cli.report(e) }
   setup = load_config() catch e { return io.report(2, "linkwatch: {e}") }
-  Log.line("watching {setup.sites.size.with_noun("link", "links")}")
+  Log.line("links to watch: {setup.sites.size}")
+
+  // The client would log each probe that fails, where the watch logs only the changes.
+  with Http = client.new_pool(quiet: true) { watch.run(setup) }
   0
 }
