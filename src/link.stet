@@ -1,12 +1,15 @@
 // Decides, from each probe of a link, whether the team is told. Nothing here reads a clock or calls
 // a server.
+import json { Json }
 import ./damping { Damper, Policy }
 import ./maintenance { Window }
 
 pub type State = up | down
+pub State is Json
 
 // Why a notice is sent.
 pub type Reason = first_probe | switched | suppression_lifted | window_ended
+pub Reason is Json
 
 // Windows go by the wall clock. Penalties go by `tick`, so that setting the date can't change them.
 pub data Probe { state: State, started: Moment, finished: Moment, tick: MonotonicTime }

@@ -1,11 +1,13 @@
 // linkwatch CONFIG
 //
 // Watches the links to branch sites, and pages the team when one goes down or comes back.
+// PAGER_URL says where the paging service is, and PAGER_TOKEN is its token.
 import cli
 import client
 import io
 import settings
 import ./config { Config }
+import ./pager
 import ./watch
 
 // Watches site links, and pages the team when one goes down or comes back.
@@ -22,9 +24,10 @@ fn load_config() -> Config {
 fn main() -> u8 {
   _ = cli.read<Options>("linkwatch") catch e { return cli.report(e) }
   setup = load_config() catch e { return io.report(2, "linkwatch: {e}") }
+  paging = pager.from_env() catch e { return io.report(2, "linkwatch: {e}") }
   Log.line("links to watch: {setup.sites.size}")
 
   // The client would log each probe that fails, where the watch logs only the changes.
-  with Http = client.new_pool(quiet: true) { watch.run(setup) }
+  with Http = client.new_pool(quiet: true) { watch.run(setup, paging) }
   0
 }

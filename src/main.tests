@@ -1,26 +1,49 @@
 // These tests run the real main against fake services, on a simulated network and clock.
 import json
 import server/scenarios {
-  FakeResponse, HostProcess, PeerRequest, Peers, peer_address, run_command, set_peer, start_command,
-  wait, write_file,
+  Behavior, FakeResponse, HostProcess, checkpoint, set_peer_behavior, PeerRequest, Peers,
+  peer_address, run_command, set_peer, start_command, wait, write_file,
 }
 
 with scenarios
 
 // ## The fake services
 
-// Each site is healthy until a test calls `set_peer`.
-shared type Services { probes: Map<Text, Int> = Map() }
+// Each site is healthy until a test calls `set_peer`. `notices` has what the pager has accepted.
+shared type Services { probes: Map<Text, Int> = Map(), notices: List<pager.Notice> = [] }
 
 Services is Peers {
   fn respond(edit self, request: PeerRequest) -> FakeResponse {
-    expect request.route == ["GET", "health"]
-    @probes.increment(request.peer)
-    FakeResponse {}
+    if request.peer != "pager" {
+      expect request.route == ["GET", "health"] and request.header("authorization") is none
+      @probes.increment(request.peer)
+      return FakeResponse {}
+    }
+
+    expect request.route == ["POST", "notices"]
+    expect request.header("authorization") == "Bearer placeholder-token"
+    notice = json.try_decode<pager.Notice>(request.body) else panic("the body is a notice")
+    expect request.header("idempotency-key") == notice.id
+
+    // Like the real pager, this acts once on each key.
+    match @notices.first_where(earlier => earlier.id == notice.id) {
+      some(earlier) => expect earlier == notice
+      none => @notices.push(notice)
+    }
+
+    FakeResponse { status: 202 }
   }
 }
 
 with Peers = Services {}
+
+// Returns what the team has been told about a link.
+fn told(name: Str) -> Text {
+  Peers.notices
+    .filter(notice => notice.link == name)
+    .map(notice => "{notice.state.name} {notice.reason.name}")
+    .join(", ")
+}
 
 // ## Running the watcher
 
@@ -43,7 +66,18 @@ fn start_watching(names: [Str], windows: [Text] = []) -> HostProcess {
   watcher
 }
 
-fn scene(story: fn()) { scenarios.run(main, autostart: false, story) }
+fn scene(story: fn()) {
+  variables: [Str] = ["PAGER_URL={peer_address("pager")}", "PAGER_TOKEN=placeholder-token"]
+  scenarios.run(main, autostart: false, settings: variables, story)
+}
+
+// Takes a link down, up, down and so on, for one probe each.
+fn flap(name: Str, switches: Int) {
+  for i in 0..switches {
+    set_peer(name, if i % 2 == 0 { :down } else { :ok })
+    wait(10s)
+  }
+}
 
 // ## Probing
 
@@ -54,6 +88,7 @@ test "a link is down if its site refuses, hangs, hangs up or reports trouble" {
     wait(1m)
     expect watcher.stderr().count(`"leeds" is up`) == 1
     expect watcher.stderr().count(`"leeds" is down`) == 1
+    expect told("leeds") == "up first_probe, down switched"
   })
 }
 
@@ -74,5 +109,72 @@ test "a bad config is reported, and nothing is probed" {
     run = run_command("links.json")
     expect run.exit_code == 2 and run.stderr == "linkwatch: two links are named leeds\n"
     expect Peers.probes.is_empty()
+  })
+}
+
+test "it doesn't start without the pager's address and token" {
+  variables: [Str] = [each("PAGER_URL=https://pager.example", "PAGER_TOKEN=placeholder-token")]
+  scenarios.run(main, autostart: false, settings: variables, () => {
+    write_config(["leeds"])
+    run = run_command("links.json")
+    expect run.exit_code == 2 and run.stderr.contains("PAGER_")
+  })
+}
+
+// ## Paging
+
+test "a flapping link goes quiet, and its state is sent when that lifts, while another is heard" {
+  scene(() => {
+    _ = start_watching(["leeds", "york"])
+    flap("leeds", 3)
+    flap("york", 1)
+    wait(18m)
+    expect told("leeds") == "up first_probe, down switched, up switched"
+    expect told("york") == "up first_probe, down switched"
+    wait(2m)
+    expect told("leeds") == "up first_probe, down switched, up switched, down suppression_lifted"
+  })
+}
+
+test "notices wait out a failing pager, and arrive in order, while probing goes on" {
+  scene(() => {
+    _ = start_watching(["leeds", "york"])
+    set_peer("pager", each(:down, :stall, :drop, :status(500), :status(401), :status(302)))
+    flap("leeds", 2)
+    wait(5m)
+    expect told("leeds") == "up first_probe" and Peers.probes["york"] == 33
+
+    set_peer("pager", :ok)
+    wait(75s)
+    expect told("leeds") == "up first_probe, down switched, up switched"
+  })
+}
+
+test "a notice whose reply is lost is sent again, and pages once" {
+  scene(() => {
+    _ = start_watching(["leeds"])
+    since = checkpoint()
+    set_peer_behavior("pager", Behavior { delay: 20s })
+    flap("leeds", 1)
+    wait(30s)
+    expect since.outgoing_calls("POST").size > 1
+    expect told("leeds") == "up first_probe, down switched"
+  })
+}
+
+test "a busy pager is left alone for as long as it asks" {
+  scene(() => {
+    _ = start_watching(["leeds"])
+    since = checkpoint()
+    set_peer_behavior("pager", Behavior {
+      response: :status(429),
+      headers: [("retry-after", "120")],
+    })
+
+    flap("leeds", 1)
+    wait(100s)
+    expect since.outgoing_calls("POST").size == 1
+    wait(20s)
+    expect since.outgoing_calls("POST").size == 2
   })
 }

@@ -1,20 +1,39 @@
 // Runs a task for each link. They share nothing, so none can hold up another.
+import queue
+import system
 import tasks
 import ./config { Config, Site }
 import ./health
 import ./link { Link, Probe }
+import ./pager { Notice, Pager }
 import ./schedule { Schedule }
 
 // Watches every link until it's canceled.
-pub fn run(config: Config) {
+pub fn run(config: Config, pager: Pager) {
   count = config.sites.size
   tasks.each_index(
     count,
-    at => probe_until_stopped(config.sites[at], config, config.interval / count * at),
+    at => watch_site(config.sites[at], config, config.interval / count * at, pager),
   )
 }
 
-fn probe_until_stopped(site: Site, config: Config, offset: Duration) {
+// Probing never waits for the pager. The notices wait in the link's outbox, and go out in order.
+fn watch_site(site: Site, config: Config, offset: Duration, pager: Pager) {
+  queue.Queue<Notice>.new(system.no_limit).with_handle(outbox => {
+    _ = tasks.all(
+      () => probe_until_stopped(site, config, offset, notice => {
+        if not queue.try_put(outbox, notice) { panic("the outbox has no limit, and stays open") }
+      }),
+      () => {
+        while queue.pop(outbox) is :ok(notice) {
+          if not pager.deliver(notice, site.windows) { break }
+        }
+      },
+    )
+  })
+}
+
+fn probe_until_stopped(site: Site, config: Config, offset: Duration, raise: fn(take Notice)) {
   began = Clock.now()
   var link = Link.new(began)
   var schedule = Schedule.new(config.interval, config.timeout, offset, began, Clock.monotonic())
@@ -32,17 +51,14 @@ fn probe_until_stopped(site: Site, config: Config, offset: Duration) {
 
     before = link
     probe = Probe { state, started, finished: Clock.now(), tick: Clock.monotonic() }
-    _ = link.observe(probe, site.windows, config.policy)
+    verdict = link.observe(probe, site.windows, config.policy)
+    if verdict is some(reason) { raise(Notice.new(site.name, state, reason, probe.finished)) }
 
     if before.state != state { Log.line("{site.name} is {state.name}: {answer.describe()}") }
-    if before.damper.is_suppressed != link.damper.is_suppressed {
-      Log.line(
-        if link.damper.is_suppressed {
-          "{site.name} is flapping, so its notices are suppressed"
-        } else {
-          "{site.name} is no longer suppressed"
-        }
-      )
+    match (before.damper.is_suppressed, link.damper.is_suppressed) {
+      (false, true) => Log.line("{site.name} is flapping, so its notices are suppressed")
+      (true, false) => Log.line("{site.name} is no longer suppressed")
+      else => {}
     }
   }
 }

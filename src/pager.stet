@@ -1,0 +1,84 @@
+// The paging service. README.md describes its API.
+import backoff
+import json { Json }
+import tasks
+import uuid
+import web
+import ./link { Reason, State }
+import ./maintenance { Window }
+
+const attempt_timeout = 10s
+const first_retry_delay = 1s
+const max_retry_delay = 1m
+
+// The most of a Retry-After that's obeyed, so that one bad header can't silence a link for a day.
+const max_retry_after = 10m
+
+pub type Pager { api: web.Client }
+
+// The token goes only to this URL's host, and never to a site.
+pub fn from_env() -> Pager {
+  Pager { api: web.from_env(url: "PAGER_URL", bearer: "PAGER_TOKEN") }
+}
+
+pub data Notice { id: Text, link: Text, state: State, reason: Reason, at: Moment }
+pub Notice is Json
+
+pub fn Notice.new(link: Str, state: State, reason: Reason, at: Moment) -> Notice {
+  Notice { id: "{uuid.v4(Random.bytes(16))}", link, state, reason, at }
+}
+
+// Every attempt has the same key, so the pager can drop a repeat if its reply was lost.
+fn Pager.post(self, notice: Notice) -> web.SendResult {
+  call = web.Request {
+    method: "POST",
+    headers: [("idempotency-key", notice.id)],
+    body: :json(json.encode(notice)),
+    timeout: attempt_timeout,
+    status_only: true,
+  }
+
+  @api.send("/notices", call)
+}
+
+fn is_accepted(answer: web.SendResult) -> Bool {
+  claim result == (answer is :response(response) and 200 <= response.status <= 299)
+
+  answer is :response(response) and response.ok()
+}
+
+fn is_held(windows: [Window]) -> Bool { maintenance.covers(windows, Clock.now()) }
+
+// Posts the notice until the pager accepts it, and returns false if it's canceled first. Even a 4xx
+// is retried, since a wrong token or route may be mended at the pager, and an outage mustn't be
+// lost.
+pub fn Pager.deliver(self, notice: Notice, windows: [Window]) -> Bool {
+  // Not even a retry is sent during a window.
+  claim before Pager.post(_, _) { last is_held(windows) returned false }
+  claim if result { is_accepted returned true }
+
+  var failures = 0
+  loop {
+    if is_held(windows) {
+      if tasks.sleep(1s) is not :woke { return false }
+      continue
+    }
+
+    answer = @post(notice)
+    if is_accepted(answer) { return true }
+    if tasks.is_canceled() { return false }
+
+    failures += 1
+    Log.line(
+      "the pager didn't take the notice that {notice.link} is {notice.state.name}: {answer.describe()}"
+    )
+    if tasks.sleep(retry_delay(failures, answer)) is not :woke { return false }
+  }
+}
+
+fn retry_delay(failures: Int, answer: web.SendResult) -> Duration {
+  usual = backoff.delay_after(failures, first_retry_delay, max_retry_delay)
+  delay = backoff.with_jitter(usual, Random.below(1_000_000))
+  :response(response) = answer else return delay
+  max(delay, response.retry_after(Clock.now(), max_retry_after) else 0s)
+}
