@@ -6,6 +6,7 @@ import cli
 import client
 import io
 import settings
+import sockets
 import ./config { Config }
 import ./pager
 import ./watch
@@ -27,7 +28,14 @@ fn main() -> u8 {
   paging = pager.from_env() catch e { return io.report(2, "linkwatch: {e}") }
   Log.line("links to watch: {setup.sites.size}")
 
-  // The client would log each probe that fails, where the watch logs only the changes.
-  with Http = client.new_pool(quiet: true) { watch.run(setup, paging) }
-  0
+  (unsent, _) = sockets.until_signal([:int, :term], watch.last_call * 2, () => {
+    // The client would log each probe that fails, where the watch logs only the changes.
+    with Http = client.new_pool(quiet: true) { watch.run(setup, paging) }
+  })
+
+  for notice in unsent {
+    Log.line("the pager may not know that {notice.link} was {notice.state.name} at {notice.at}")
+  }
+
+  if unsent.is_empty() { 0 } else { 1 }
 }

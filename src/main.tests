@@ -178,3 +178,52 @@ test "a busy pager is left alone for as long as it asks" {
     expect since.outgoing_calls("POST").size == 2
   })
 }
+
+// ## Stopping
+
+test "a stop doesn't wait for a hung probe, or take it for an outage" {
+  scene(() => {
+    watcher = start_watching(["leeds"])
+    set_peer("leeds", :stall)
+    wait(2s)
+    watcher.signal(each(:term, :int))
+    expect watcher.wait_for_exit(500ms) == 0
+    expect told("leeds") == "up first_probe"
+  })
+}
+
+test "a stop makes a last try at the notices that are waiting" {
+  scene(() => {
+    watcher = start_watching(["leeds"])
+    set_peer("pager", :down)
+    flap("leeds", 2)
+    set_peer("pager", :ok)
+    watcher.signal(:term)
+    expect watcher.wait_for_exit(1s) == 0
+    expect told("leeds") == "up first_probe, down switched, up switched"
+  })
+}
+
+test "a hung pager holds up a stop for 5 s at most, and what it missed is listed" {
+  scene(() => {
+    watcher = start_watching(["leeds", "york"])
+    set_peer("pager", :stall)
+    flap("leeds", 2)
+    flap("york", 1)
+    watcher.signal(:term)
+    expect watcher.wait_for_exit(5.5s) == 1
+    expect watcher.stderr().count("may not know that leeds") == 2
+    expect watcher.stderr().count("may not know that york was down") == 1
+  })
+}
+
+test "a link that recovers while the watcher is off is reported up when it's back" {
+  scene(() => {
+    watcher = start_watching(["leeds"])
+    flap("leeds", 1)
+    watcher.signal(each(:term, :kill))
+    set_peer("leeds", :ok)
+    _ = start_watching(["leeds"])
+    expect told("leeds") == "up first_probe, down switched, up first_probe"
+  })
+}

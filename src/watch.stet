@@ -8,29 +8,46 @@ import ./link { Link, Probe }
 import ./pager { Notice, Pager }
 import ./schedule { Schedule }
 
-// Watches every link until it's canceled.
-pub fn run(config: Config, pager: Pager) {
-  count = config.sites.size
-  tasks.each_index(
-    count,
-    at => watch_site(config.sites[at], config, config.interval / count * at, pager),
-  )
+// How long a stop waits for the pager to take the notices that are left.
+pub const last_call = 5s
+
+// Watches every link until it's canceled, and returns the notices that the pager hasn't accepted.
+pub fn run(config: Config, pager: Pager) -> List<Notice> {
+  spacing = config.interval / config.sites.size
+  unsent = tasks.map_index(config.sites.size, at => {
+    watch_site(config.sites[at], config, spacing * at, pager)
+  })
+
+  unsent.flat_map(notices => notices)
 }
 
 // Probing never waits for the pager. The notices wait in the link's outbox, and go out in order.
-fn watch_site(site: Site, config: Config, offset: Duration, pager: Pager) {
+fn watch_site(site: Site, config: Config, offset: Duration, pager: Pager) -> List<Notice> {
   queue.Queue<Notice>.new(system.no_limit).with_handle(outbox => {
+    var unsent = List<Notice>()
     _ = tasks.all(
+      () => {
+        while queue.pop(outbox) is :ok(notice) {
+          if not pager.deliver(notice, site.windows) { return unsent.push(notice) }
+        }
+      },
       () => probe_until_stopped(site, config, offset, notice => {
         if not queue.try_put(outbox, notice) { panic("the outbox has no limit, and stays open") }
       }),
-      () => {
-        while queue.pop(outbox) is :ok(notice) {
-          if not pager.deliver(notice, site.windows) { break }
-        }
-      },
     )
+
+    unsent.append(queue.drain(outbox))
+    tasks.uncanceled(last_call, () => flush(unsent, site, pager))
   })
+}
+
+// Delivers notices in order until time runs out, and returns the rest.
+fn flush(notices: [Notice], site: Site, pager: Pager) -> List<Notice> {
+  for at, notice in notices {
+    if not pager.deliver(notice, site.windows) { return copy notices[at..] }
+  }
+
+  []
 }
 
 fn probe_until_stopped(site: Site, config: Config, offset: Duration, raise: fn(take Notice)) {
