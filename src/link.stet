@@ -2,7 +2,7 @@
 // a server.
 import json { Json }
 import ./damping { Damper, Policy }
-import ./maintenance { Window }
+import ./maintenance { Previous, Window }
 
 pub type State = up | down
 pub State is Json
@@ -18,10 +18,12 @@ pub type Link {
   pub readonly state: State? = none,  // what the last probe found
   pub readonly told: State? = none,   // what the last notice said
   pub readonly damper: Damper,
-  pub readonly last_started: Moment,  // when the last probe began, or else the watch
+  pub readonly previous: Previous,
 }
 
-pub fn Link.new(now: Moment) -> Link { Link { damper: Damper.new(), last_started: now } }
+pub fn Link.new(now: Moment) -> Link {
+  Link { damper: Damper.new(), previous: Previous { started: now } }
+}
 
 spec fn is_in_window(probe: Probe, windows: [Window]) -> Bool {
   any window in windows {
@@ -31,7 +33,8 @@ spec fn is_in_window(probe: Probe, windows: [Window]) -> Bool {
 
 spec fn is_first_after_window(link: Link, probe: Probe, windows: [Window]) -> Bool {
   not is_in_window(probe, windows)
-    and any window in windows { link.last_started < window.end <= probe.started }
+    and (link.previous.was_during
+      or any window in windows { link.previous.started < window.end <= probe.started })
 }
 
 // Takes in a probe. If the team has to be told the state that it found, this returns why.
@@ -70,13 +73,16 @@ pub fn Link.observe(edit self, probe: Probe, windows: [Window], policy: Policy) 
     == ((earns and @damper.last_penalty > F64(policy.suppress_above))
       or (old @damper.is_suppressed
         and not ((old @damper).penalty(policy, probe.tick) < F64(policy.resume_below))))
-  claim @state == probe.state and @last_started == probe.started
 
-  phase = maintenance.phase(windows, @last_started, probe.started, probe.finished)
+  // The next probe is judged against this one.
+  claim @state == probe.state
+  claim @previous == Previous { started: probe.started, was_during: in_window }
+
+  phase = maintenance.phase(windows, @previous, probe.started, probe.finished)
   has_switched = @state is some(last) and last != probe.state
   was_suppressed = @damper.is_suppressed
   @state = probe.state
-  @last_started = probe.started
+  @previous = Previous { started: probe.started, was_during: phase is :during }
 
   // A switch that's found as a window ends happened during it, so it's free too.
   @damper.cool(policy, probe.tick)
@@ -98,4 +104,29 @@ pub fn Link.observe(edit self, probe: Probe, windows: [Window], policy: Policy) 
 
   @told = probe.state
   reason
+}
+
+// The harm, whatever the clock does: a window keeps quiet about a link, and nobody ever hears that
+// it's still down.
+pub proof fn no_window_hides_an_outage(
+  link: Link,
+  inside: Probe,
+  later: Probe,
+  windows: [Window],
+  policy: Policy,
+) {
+  require is_in_window(inside, windows) and not is_in_window(later, windows), later.state is :down
+  claim second_notice(link, inside, later, windows, policy) is not none
+}
+
+spec fn second_notice(
+  link: Link,
+  first: Probe,
+  second: Probe,
+  windows: [Window],
+  policy: Policy,
+) -> Reason? {
+  var watched = link
+  _ = watched.observe(first, windows, policy)
+  watched.observe(second, windows, policy)
 }

@@ -64,6 +64,23 @@ test "a watch that begins in a window sends its first state when that ends" {
   expect notices("^^", [between(-5, -2)]) == "0 up first_probe"
 }
 
+test "a clock that steps back over a window's end during a probe doesn't lose the report" {
+  windows = [between(1, 5)]
+  var link = Link.new(minute(0))
+  stepped = Probe {
+    state: :down,
+    started: minute(5),
+    finished: minute(5) - 100ms,
+    tick: Clock.monotonic(),
+  }
+
+  expect link.observe(Probe { ..stepped, started: minute(0), finished: minute(0) }, windows, policy)
+    == :first_probe
+  expect link.observe(stepped, windows, policy) is none
+  expect link.observe(Probe { ..stepped, started: minute(6), finished: minute(6) }, windows, policy)
+    == :window_ended
+}
+
 // ## A model, written from the spec's words
 
 data Minute { is_up: Bool, is_maintenance: Bool }

@@ -1,8 +1,9 @@
 // These tests run the real main against fake services, on a simulated network and clock.
 import json
+import tasks
 import server/scenarios {
-  Behavior, FakeResponse, HostProcess, checkpoint, set_peer_behavior, PeerRequest, Peers,
-  peer_address, run_command, set_peer, start_command, wait, write_file,
+  Behavior, FakeResponse, HostProcess, checkpoint, move_clock, set_peer_behavior, PeerRequest,
+  Peers, peer_address, run_command, set_peer, start_command, wait, write_file,
 }
 
 with scenarios
@@ -10,7 +11,11 @@ with scenarios
 // ## The fake services
 
 // Each site is healthy until a test calls `set_peer`. `notices` has what the pager has accepted.
-shared type Services { probes: Map<Text, Int> = Map(), notices: List<pager.Notice> = [] }
+shared type Services {
+  probes: Map<Text, Int> = Map(),
+  notices: List<pager.Notice> = [],
+  latest: Map<Text, (pager.Notice, MonotonicTime)> = Map(),  // by link, with when it was accepted
+}
 
 Services is Peers {
   fn respond(edit self, request: PeerRequest) -> FakeResponse {
@@ -26,11 +31,20 @@ Services is Peers {
     expect request.header("idempotency-key") == notice.id
 
     // Like the real pager, this acts once on each key.
-    match @notices.first_where(earlier => earlier.id == notice.id) {
-      some(earlier) => expect earlier == notice
-      none => @notices.push(notice)
+    if @notices.first_where(earlier => earlier.id == notice.id) is some(earlier) {
+      expect earlier == notice
+      return FakeResponse { status: 202 }
     }
 
+    // A killed run's last request may be overtaken by the next run's first.
+    if @latest.get(notice.link) is some((newest, accepted))
+        and notice.at < newest.at
+        and Clock.monotonic() - accepted < 1m {
+      return FakeResponse { status: 409 }
+    }
+
+    @latest[notice.link] = (notice, Clock.monotonic())
+    @notices.push(notice)
     FakeResponse { status: 202 }
   }
 }
@@ -179,6 +193,116 @@ test "a busy pager is left alone for as long as it asks" {
   })
 }
 
+type Percent = Int where 10 <= it <= 60
+
+test "a pager that fails at random gets each link's notices once, and in order" (failing: Percent) {
+  scene(() => {
+    names: [Str] = ["leeds", "york", "hull"]
+    _ = start_watching(names)
+    set_peer("pager", :flaky(failing))
+    tasks.each_index(names.size, at => flap(names[at], 2))
+    wait(1m)
+    set_peer("pager", :ok)
+    wait(2m)
+    for name in names {
+      expect told(name) == "up first_probe, down switched, up switched"
+    }
+  })
+}
+
+// ## Maintenance windows
+
+// Returns a window for leeds, by its times from now.
+fn window(start: Duration, end: Duration) -> Text {
+  now = Clock.now()
+  names: List<Text> = ["leeds"]
+  json.object().put("start", now + start).put("end", now + end).put("links", names).finish()
+}
+
+test "a window quiets its own link, and an outage that outlasts it is reported as it ends" {
+  scene(() => {
+    end = Clock.now() + 125s
+    _ = start_watching(["leeds", "york"], [window(5s, 125s)])
+    flap("leeds", 7)
+    flap("york", 1)
+    wait(35s)
+    expect told("leeds") == "up first_probe"
+    expect told("york") == "up first_probe, down switched"
+
+    wait(2s)
+    expect told("leeds") == "up first_probe, down window_ended"
+    expect Peers.notices.last() is some(last) and end <= last.at < end + 1s
+
+    // The seven switches earned nothing, so the link isn't suppressed.
+    set_peer("leeds", :ok)
+    wait(10s)
+    expect told("leeds") == "up first_probe, down window_ended, up switched"
+  })
+}
+
+test "a suppressed link that hangs past its window is reported, through a failing pager" {
+  scene(() => {
+    _ = start_watching(["leeds"], [window(1m, 122s)])
+    flap("leeds", 3)
+    set_peer("leeds", :stall)
+    set_peer("pager", :status(500))
+    wait(2m)
+    set_peer("pager", :ok)
+    wait(2m)
+    expect told("leeds") == "up first_probe, down switched, up switched, down window_ended"
+  })
+}
+
+test "a link that comes back in the last moments of its window pages nobody" {
+  scene(() => {
+    _ = start_watching(["leeds"], [window(5s, 66s)])
+    set_peer("leeds", :down)
+    wait(56s)
+    set_peer("leeds", :ok)
+    wait(1m)
+    expect told("leeds") == "up first_probe"
+  })
+}
+
+test "a notice that's still unsent when a window begins is held until it ends" {
+  scene(() => {
+    _ = start_watching(["leeds"], [window(30s, 3m)])
+    set_peer("pager", :down)
+    flap("leeds", 1)
+    wait(12s)
+    set_peer("pager", :ok)
+    wait(148s)
+    expect told("leeds") == "up first_probe"
+    wait(5s)
+    expect told("leeds") == "up first_probe, down switched, down window_ended"
+  })
+}
+
+test "setting the date past a window reports the outage, and doesn't lift the suppression" {
+  scene(() => {
+    _ = start_watching(["leeds"], [window(1h, 2h)])
+    flap("leeds", 3)
+    move_clock(3h)
+    wait(20s)
+    set_peer("leeds", :ok)
+    wait(1m)
+    expect told("leeds") == "up first_probe, down switched, up switched, down window_ended"
+  })
+}
+
+test "setting the date back doesn't stop the probes, or lose a notice" {
+  scene(() => {
+    watcher = start_watching(["leeds"], [window(5s, 15s)])
+    wait(3s)
+    move_clock(-24h)
+    wait(10s)
+    flap("leeds", 1)
+    expect watcher.stderr().contains(`"leeds" is down`)
+    wait(1m)  // The pager refuses it at first, since it seems older than the last one.
+    expect told("leeds") == "up first_probe, down switched"
+  })
+}
+
 // ## Stopping
 
 test "a stop doesn't wait for a hung probe, or take it for an outage" {
@@ -225,5 +349,21 @@ test "a link that recovers while the watcher is off is reported up when it's bac
     set_peer("leeds", :ok)
     _ = start_watching(["leeds"])
     expect told("leeds") == "up first_probe, down switched, up first_probe"
+  })
+}
+
+test "whatever fails, an outage that outlasts its window is the last thing that the team hears" {
+  scene(() => {
+    start = Clock.now()
+    write_config(["leeds"], [window(5s, 15s)])
+    set_peer("leeds", :down)
+    var watcher = start_command("links.json")
+    simulate(() => wait(20s))
+
+    // A supervisor starts it again if it was killed.
+    if watcher.exit_code() is not none { watcher = start_command("links.json") }
+    wait(2m)
+    expect Peers.notices.last() is some(last) and last.state == :down and last.at >= start + 15s
+    expect Peers.notices.all(notice => notice.state == :down)
   })
 }

@@ -26,19 +26,20 @@ pub fn next_end(windows: [Window], moment: Moment) -> Moment? {
   windows.map(window => window.end).filter(end => end > moment).min()
 }
 
+// The last probe of a link, or the start of the watch if there hasn't been one.
+pub data Previous { started: Moment, was_during: Bool = false }
+
 // A probe that began in a window says nothing about the link after it, and one that finished in a
-// window may have been spoiled by the work. So both count as `during`.
-pub fn phase(
-  windows: [Window],
-  previous_start: Moment,
-  started: Moment,
-  finished: Moment,
-) -> Phase {
+// window may have been spoiled by the work. So both count as `during`. The times alone can't show
+// that a window has ended since, because the clock may have been set back.
+pub fn phase(windows: [Window], previous: Previous, started: Moment, finished: Moment) -> Phase {
   claim (result is :during) == (covers(windows, started) or covers(windows, finished))
   claim if result is not :during {
-    (result is :ended) == any window in windows { previous_start < window.end <= started }
+    (result is :ended)
+      == (previous.was_during or any window in windows { previous.started < window.end <= started })
   }
 
   if covers(windows, started) or covers(windows, finished) { return :during }
-  if next_end(windows, previous_start) is some(end) and end <= started { :ended } else { :clear }
+  if previous.was_during { return :ended }
+  if next_end(windows, previous.started) is some(end) and end <= started { :ended } else { :clear }
 }

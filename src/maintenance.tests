@@ -3,7 +3,7 @@ fn minute(n: Int) -> Moment { Moment.epoch() + 1m * n }
 fn between(start: Int, end: Int) -> Window { Window { start: minute(start), end: minute(end) } }
 
 fn phase_at(windows: [Window], previous_start: Int, started: Int, finished: Int) -> Phase {
-  phase(windows, minute(previous_start), minute(started), minute(finished))
+  phase(windows, Previous { started: minute(previous_start) }, minute(started), minute(finished))
 }
 
 test "a window includes its start, and not its end" {
