@@ -7,6 +7,7 @@ import client
 import io
 import settings
 import sockets
+import unix
 import ./config { Config }
 import ./pager
 import ./watch
@@ -26,6 +27,16 @@ fn main() -> u8 {
   _ = cli.read<Options>("linkwatch") catch e { return cli.report(e) }
   setup = load_config() catch e { return io.report(2, "linkwatch: {e}") }
   paging = pager.from_env() catch e { return io.report(2, "linkwatch: {e}") }
+
+  // With too few, hung probes would take every socket, and the other links would go unwatched.
+  needed = watch.files_needed(setup)
+  if Process.resource_limit(:files) is :ok(allowed, _) and allowed < needed {
+    return io.report(
+      2,
+      "linkwatch: these links need {needed} open files, and the limit is {allowed}",
+    )
+  }
+
   Log.line("links to watch: {setup.sites.size}")
 
   (unsent, _) = sockets.until_signal([:int, :term], watch.last_call * 2, () => {

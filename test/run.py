@@ -70,7 +70,7 @@ async def main():
         urls[f"hung{i}"] = f"{'https' if i % 2 else 'http'}://127.0.0.1:{SILENT_PORT}/"
         expected[f"hung{i}"] = [("down", "first_probe")]
 
-    window_end = from_now(4)
+    window_end = from_now(5)
     with open("links.json", "w") as file:
         json.dump({
             "probe": {"interval": "1s", "timeout": "5s"},
@@ -80,9 +80,24 @@ async def main():
         }, file)
 
     settings = {"PAGER_URL": base, "PAGER_TOKEN": "placeholder-token"}
+
+    def start(open_files, stderr):
+        return asyncio.create_subprocess_exec(
+            os.environ["PROGRAM"], "links.json", env={**os.environ, **settings}, stderr=stderr,
+            preexec_fn=lambda: resource.setrlimit(resource.RLIMIT_NOFILE, (open_files, open_files)))
+
+    # It refuses to start with too few open files, and works with the fewest that it accepts.
+    enough = 3 * len(urls) + 64
+    refused = await start(enough - 1, asyncio.subprocess.PIPE)
+    try:
+        _, complaint = await asyncio.wait_for(refused.communicate(), 20)
+    finally:
+        if refused.returncode is None:
+            refused.kill()
+    assert refused.returncode == 2 and f"need {enough} open files" in complaint.decode(), complaint
+
     with open("log", "w") as log:
-        watcher = await asyncio.create_subprocess_exec(
-            os.environ["PROGRAM"], "links.json", env={**os.environ, **settings}, stderr=log)
+        watcher = await start(enough, log)
     try:
         deadline = time.monotonic() + 40
         while len(notices) < len(expected) and time.monotonic() < deadline:
