@@ -39,7 +39,7 @@ fn main() -> u8 {
 
   Log.line("links to watch: {setup.sites.size}")
 
-  (unsent, _) = sockets.until_signal([:int, :term], watch.last_call * 2, () => {
+  (unsent, _) = sockets.until_signal([:int, :term, :hup], watch.last_call * 2, () => {
     // The client would log each probe that fails, where the watch logs only the changes.
     with Http = client.new_pool(quiet: true) { watch.run(setup, paging) }
   })

@@ -310,7 +310,7 @@ test "a stop doesn't wait for a hung probe, or take it for an outage" {
     watcher = start_watching(["leeds"])
     set_peer("leeds", :stall)
     wait(2s)
-    watcher.signal(each(:term, :int))
+    watcher.signal(each(:term, :int, :hup))
     expect watcher.wait_for_exit(500ms) == 0
     expect told("leeds") == "up first_probe"
   })
@@ -338,6 +338,17 @@ test "a hung pager holds up a stop for 5 s at most, and what it missed is listed
     expect watcher.wait_for_exit(5.5s) == 1
     expect watcher.stderr().count("may not know that leeds") == 2
     expect watcher.stderr().count("may not know that york was down") == 1
+  })
+}
+
+test "closing its terminal stops it cleanly, so an unsent notice is listed" {
+  scene(() => {
+    watcher = start_watching(["leeds"])
+    set_peer("pager", :down)
+    flap("leeds", 1)
+    watcher.signal(:hup)
+    expect watcher.wait_for_exit(5.5s) == 1
+    expect watcher.stderr().count("may not know that leeds was down") == 1
   })
 }
 
