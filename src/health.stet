@@ -5,13 +5,20 @@ import ./link { State }
 // Each call has a connection of its own, and the status alone decides, so a site can't hold a probe
 // with an endless body.
 pub fn ask(url: Url, timeout: Duration) -> web.SendResult {
+  claim before web.send(_, request) {
+    request.timeout == timeout and request.status_only and request.max_redirects == 0
+  }
+
+  claim last web.send returned answer and identical(answer, result)
+
   web.send(url, web.Request { timeout, status_only: true })
 }
 
 // Returns none if the answer says nothing about the link: the watcher is stopping, or this machine
 // had no socket to spare.
 pub fn state_of(answer: web.SendResult) -> State? {
-  claim if answer is :canceled(_) { result is none }
+  // Between them, these leave every other answer to be down.
+  claim (result is none) == (answer is :canceled(_) | :not_sent(:too_many))
   claim (result == :up) == (answer is :response(response) and 200 <= response.status <= 299)
 
   match answer {

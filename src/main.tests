@@ -106,6 +106,42 @@ test "a link is down if its site refuses, hangs, hangs up or reports trouble" {
   })
 }
 
+test "a site that answers within the 3 s timeout is up, and a slower one is down" {
+  scene(() => {
+    _ = start_watching(["leeds", "york"])
+    set_peer("leeds", :slow(2.9s))
+    set_peer("york", :slow(3.1s))
+    wait(1m)
+    expect told("leeds") == "up first_probe"
+    expect told("york") == "up first_probe, down switched"
+  })
+}
+
+test "a site that answers with a 2xx is up, however long its body takes" {
+  scene(() => {
+    _ = start_watching(["leeds"])
+    set_peer_behavior("leeds", Behavior { body: "ok".repeat(500), send_duration: 1m })
+    wait(1m)
+    expect told("leeds") == "up first_probe"
+  })
+}
+
+test "a site that redirects is down, even if the other address is healthy" {
+  scene(() => {
+    _ = start_watching(["leeds"])
+    set_peer_behavior("leeds", Behavior {
+      path: "/health",
+      response: :status(302),
+      headers: [("location", "/sign-in")],
+    })
+
+    since = checkpoint()
+    wait(10s)
+    expect since.outgoing_calls("GET").size == 1
+    expect told("leeds") == "up first_probe, down switched"
+  })
+}
+
 test "hung probes don't delay another link" {
   scene(() => {
     hung: [Str] = ["a", "b", "c", "d", "e", "f"]
