@@ -229,6 +229,40 @@ test "a busy pager is left alone for as long as it asks" {
   })
 }
 
+test "a pager that asks for a day's peace is tried again after 10 minutes" {
+  scene(() => {
+    _ = start_watching(["leeds"])
+    set_peer_behavior("pager", Behavior {
+      response: :status(503),
+      headers: [("retry-after", "86400")],
+    })
+
+    flap("leeds", 1)  // The first try is 1 s into this.
+    set_peer("pager", :ok)
+    wait(10m - 10s)
+    expect told("leeds") == "up first_probe"
+    wait(2s)
+    expect told("leeds") == "up first_probe, down switched"
+  })
+}
+
+test "a try has 10 s for the pager's status, and doesn't wait for its body" {
+  (behavior, is_retried) = each(
+    (Behavior { delay: 9.9s }, false),
+    (Behavior { delay: 10.1s }, true),
+    (Behavior { body: "ok".repeat(500), send_duration: 1m }, false),
+  )
+
+  scene(() => {
+    _ = start_watching(["leeds"])
+    since = checkpoint()
+    set_peer_behavior("pager", behavior)
+    flap("leeds", 1)
+    wait(10s)
+    expect since.outgoing_calls("POST").size == if is_retried { 2 } else { 1 }
+  })
+}
+
 type Percent = Int where 10 <= it <= 60
 
 test "a pager that fails at random gets each link's notices once, and in order" (failing: Percent) {

@@ -1,11 +1,11 @@
 // The paging service. README.md describes its API.
 import backoff
 import json { Json }
-import tasks
 import uuid
 import web
 import ./link { Reason, State }
 import ./maintenance { Window }
+import ./stop
 
 const attempt_timeout = 10s
 const first_retry_delay = 1s
@@ -30,6 +30,14 @@ pub fn Notice.new(link: Str, state: State, reason: Reason, at: Moment) -> Notice
 
 // Every attempt has the same key, so the pager can drop a repeat if its reply was lost.
 fn Pager.post(self, notice: Notice) -> web.SendResult {
+  claim before web.Client.send(_, _, request) {
+    request.headers == [("idempotency-key", notice.id)]
+      and request.body is :json(body)
+      and body == json.encode(notice)
+  }
+
+  claim last web.Client.send returned answer and identical(answer, result)
+
   call = web.Request {
     method: "POST",
     headers: [("idempotency-key", notice.id)],
@@ -47,7 +55,18 @@ fn is_accepted(answer: web.SendResult) -> Bool {
   answer is :response(response) and response.ok()
 }
 
-fn is_held(windows: [Window]) -> Bool { maintenance.covers(windows, Clock.now()) }
+fn is_held(windows: [Window]) -> Bool {
+  claim last Clock.now returned now
+    and result == any window in windows { window.start <= now < window.end }
+
+  maintenance.covers(windows, Clock.now())
+}
+
+spec fn was_taken() -> Bool {
+  any Pager.post(_, _) returned answer {
+    answer is :response(response) and 200 <= response.status <= 299
+  }
+}
 
 // Posts the notice until the pager accepts it, and returns false if it's canceled first. Even a 4xx
 // is retried, since a wrong token or route may be mended at the pager, and an outage mustn't be
@@ -55,24 +74,31 @@ fn is_held(windows: [Window]) -> Bool { maintenance.covers(windows, Clock.now())
 pub fn Pager.deliver(self, notice: Notice, windows: [Window]) -> Bool {
   // Not even a retry is sent during a window.
   claim before Pager.post(_, _) { last is_held(windows) returned false }
-  claim if result { is_accepted returned true }
+
+  // It posts this notice alone, and never again once the pager has taken it.
+  claim before Pager.post(_, posted) { posted == notice and not was_taken() }
+  claim result == was_taken()
+
+  // Only a stop makes it give up, and no answer can silence a link for long.
+  claim if not result { stop.was_seen() }
+  claim before stop.sleep(delay) { delay <= 10m }
 
   var failures = 0
   loop {
     if is_held(windows) {
-      if tasks.sleep(1s) is not :woke { return false }
+      if not stop.sleep(1s) { return false }
       continue
     }
 
     answer = @post(notice)
     if is_accepted(answer) { return true }
-    if tasks.is_canceled() { return false }
+    if stop.is_due() { return false }
 
     failures += 1
     Log.line(
       "the pager didn't take the notice that {notice.link} is {notice.state.name}: {answer.describe()}"
     )
-    if tasks.sleep(retry_delay(failures, answer)) is not :woke { return false }
+    if not stop.sleep(retry_delay(failures, answer)) { return false }
   }
 }
 
