@@ -9,8 +9,14 @@ import settings
 import sockets
 import unix
 import ./config { Config }
+import ./health
 import ./pager
 import ./watch
+
+// The claims on these functions cover the whole program, since there's no way round them.
+claim never uses network except [health.ask, pager.Pager.post]
+claim never uses pager.Pager.post except [pager.Pager.deliver]
+claim never uses pager.Pager.deliver except [watch.watch_site]
 
 // Watches site links, and pages the team when one goes down or comes back.
 data Options {

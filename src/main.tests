@@ -62,12 +62,17 @@ fn told(name: Str) -> Text {
 // ## Running the watcher
 
 // Each link is probed every 10 s. A third quick switch suppresses it, for about 19 minutes.
-fn write_config(names: [Str], windows: [Text] = []) {
+fn write_config(names: [Str], windows: [Text] = [], half_life: Duration = 10m) {
   links = names.map(name => {
     json.object().put("name", name).put("url", "{peer_address(name)}/health").finish()
   })
 
-  damping = `{"penalty": 1000, "half_life": "10m", "suppress_above": 2500, "resume_below": 800}`
+  damping = json.object()
+    .put("penalty", 1000)
+    .put("half_life", "{half_life}")
+    .put("suppress_above", 2500)
+    .put("resume_below", 800)
+    .finish()
   file = json.object().raw("damping", damping).raw_list("links", links).raw_list("windows", windows)
   write_file("links.json", file.finish())
 }
@@ -408,6 +413,76 @@ test "a hung pager holds up a stop for 5 s at most, and what it missed is listed
     expect watcher.wait_for_exit(5.5s) == 1
     expect watcher.stderr().count("may not know that leeds") == 2
     expect watcher.stderr().count("may not know that york was down") == 1
+  })
+}
+
+// Returns the states that a watcher which has stopped listed as unsent for a link, in order.
+fn listed(watcher: HostProcess, name: Str) -> List<Text> {
+  watcher.stderr().lines().filter_map(line => {
+    rest = try line.strip_prefix("the pager may not know that {name} was ")
+    copy rest.cut(' ').0
+  })
+}
+
+test "a stop that has time for one of two notices lists only the other" {
+  scene(() => {
+    watcher = start_watching(["leeds"])
+    set_peer("pager", :down)
+    flap("leeds", 2)
+    set_peer("pager", :slow(4.5s))
+    watcher.signal(:term)
+    expect watcher.wait_for_exit(5.5s) == 1
+    expect told("leeds") == "up first_probe, down switched"
+    expect listed(watcher, "leeds") == ["up"]
+  })
+}
+
+test "a stop during a window lists its link's held notice, and sends only another link's" {
+  scene(() => {
+    watcher = start_watching(["leeds", "york"], [window(25s, 1h)])
+    set_peer("pager", :down)
+    flap("leeds", 1)
+    flap("york", 1)
+    set_peer("pager", :ok)
+    watcher.signal(:term)
+    expect watcher.wait_for_exit(5.5s) == 1
+    expect told("leeds") == "up first_probe" and listed(watcher, "leeds") == ["down"]
+    expect told("york") == "up first_probe, down switched" and listed(watcher, "york").is_empty()
+  })
+}
+
+test "a stop tries a pager that had asked to be left alone" {
+  scene(() => {
+    watcher = start_watching(["leeds"])
+    set_peer_behavior("pager", Behavior {
+      response: :status(429),
+      headers: [("retry-after", "600")],
+    })
+
+    flap("leeds", 1)
+    set_peer("pager", :ok)
+    watcher.signal(:term)
+    expect watcher.wait_for_exit(1s) == 0
+    expect told("leeds") == "up first_probe, down switched"
+  })
+}
+
+test "a long backlog is sent whole and in order at a stop, or else listed that way" {
+  is_pager_back = each(true, false)
+  scene(() => {
+    write_config(["leeds"], half_life: 1s)  // so that it's never suppressed
+    set_peer("pager", :down)
+    watcher = start_command("links.json")
+    wait(9s)
+    flap("leeds", 39)
+    if is_pager_back { set_peer("pager", :ok) }
+    watcher.signal(:term)
+    expect watcher.wait_for_exit(5.5s) == if is_pager_back { 0 } else { 1 }
+
+    sent = Peers.notices.map(notice => copy notice.state.name)
+    states = List.filled_by(40, at => if at % 2 == 0 { copy "up" } else { copy "down" })
+    expect (sent, listed(watcher, "leeds"))
+      == if is_pager_back { (states, []) } else { ([], states) }
   })
 }
 

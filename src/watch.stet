@@ -27,6 +27,9 @@ pub fn run(config: Config, pager: Pager) -> List<Notice> {
 
 // Probing never waits for the pager. The notices wait in the link's outbox, and go out in order.
 fn watch_site(site: Site, config: Config, offset: Duration, pager: Pager) -> List<Notice> {
+  // Even the last try at a stop is held by the link's windows.
+  claim before Pager.deliver(_, _, windows) { windows == site.windows }
+
   queue.Queue<Notice>.new(system.no_limit).with_handle(outbox => {
     var unsent = List<Notice>()
     _ = tasks.all(
@@ -45,9 +48,17 @@ fn watch_site(site: Site, config: Config, offset: Duration, pager: Pager) -> Lis
   })
 }
 
+spec fn delivered_count() -> Int { Pager.deliver.calls.count(call => call.result == true) }
+
 // Delivers notices in order until time runs out, and returns the rest.
 fn flush(notices: [Notice], site: Site, pager: Pager) -> List<Notice> {
+  // A notice is only tried once all those before it were taken, and just the rest are returned.
+  claim before Pager.deliver(_, notice, _) { notices.get(delivered_count()) == notice }
+  claim result == notices[delivered_count()..]
+
   for at, notice in notices {
+    invariant delivered_count() == at
+
     if not pager.deliver(notice, site.windows) { return copy notices[at..] }
   }
 
