@@ -2,8 +2,8 @@
 import json
 import tasks
 import server/scenarios {
-  Behavior, FakeResponse, HostProcess, checkpoint, move_clock, set_peer_behavior, PeerRequest,
-  Peers, peer_address, run_command, set_peer, start_command, wait, write_file,
+  Behavior, Checkpoint, FakeResponse, HostProcess, checkpoint, move_clock, set_peer_behavior,
+  PeerRequest, Peers, peer_address, run_command, set_peer, start_command, wait, write_file,
 }
 
 with scenarios
@@ -144,6 +144,35 @@ test "a site that redirects is down, even if the other address is healthy" {
     wait(10s)
     expect since.outgoing_calls("GET").size == 1
     expect told("leeds") == "up first_probe, down switched"
+  })
+}
+
+// Returns the seconds after `since` at which a link was probed.
+fn probe_times(since: Checkpoint, name: Str) -> List<Int> {
+  since.outgoing_calls("GET")
+    .filter(call => call.peer == name)
+    .map(call => (call.at - since.since) / 1000)
+}
+
+test "the links' probes are spread evenly across the interval" {
+  scene(() => {
+    names: [Str] = ["a", "b", "c", "d", "e"]
+    since = checkpoint()
+    _ = start_watching(names)
+    wait(10s)
+    expect names.map(name => probe_times(since, name))
+      == [[0, 10], [2, 12], [4, 14], [6, 16], [8, 18]]
+  })
+}
+
+test "a notice is dated when its probe finished" {
+  scene(() => {
+    start = Clock.now()
+    write_config(["leeds"])
+    set_peer("leeds", :stall)
+    _ = start_command("links.json")
+    wait(9s)
+    expect Peers.notices.map(notice => (notice.at - start).seconds()) == [3]
   })
 }
 
@@ -335,6 +364,49 @@ test "a link that comes back in the last moments of its window pages nobody" {
     wait(56s)
     set_peer("leeds", :ok)
     wait(1m)
+    expect told("leeds") == "up first_probe"
+  })
+}
+
+test "a probe that runs into a window raises no notice, and earns no penalty" {
+  scene(() => {
+    _ = start_watching(["leeds"], [window(11s, 25s)])
+    set_peer("leeds", :stall)  // The probe at 10 s times out at 13 s.
+    wait(5s)
+    set_peer("leeds", :ok)
+    wait(15s)
+    expect told("leeds") == "up first_probe"
+
+    // With one penalty more, the second of these would be suppressed.
+    flap("leeds", 2)
+    expect told("leeds") == "up first_probe, down switched, up switched"
+  })
+}
+
+test "a probe that began in a window isn't taken for an outage after it" {
+  scene(() => {
+    _ = start_watching(["leeds"], [window(5s, 1h)])
+    set_peer("leeds", :stall)
+    wait(2s)
+    move_clock(1h)  // Only a change of date can leave a probe hanging across a window's end.
+    set_peer("leeds", :ok)
+    wait(1m)
+    expect told("leeds") == "up first_probe"
+  })
+}
+
+test "a probe that could hang across a window's end is put off until then" {
+  scene(() => {
+    since = checkpoint()
+    _ = start_watching(["leeds"], [window(5s, 22.5s)])
+    wait(30s)
+    expect probe_times(since, "leeds") == [0, 10, 22, 30]
+  })
+}
+
+test "a window that ended before the start plays no part" {
+  scene(() => {
+    _ = start_watching(["leeds"], [window(-2h, -1h)])
     expect told("leeds") == "up first_probe"
   })
 }

@@ -7,6 +7,7 @@ import ./health
 import ./link { Link, Probe }
 import ./pager { Notice, Pager }
 import ./schedule { Schedule }
+import ./stop
 
 // How long a stop waits for the pager to take the notices that are left.
 pub const last_call = 5s
@@ -66,15 +67,40 @@ fn flush(notices: [Notice], site: Site, pager: Pager) -> List<Notice> {
 }
 
 fn probe_until_stopped(site: Site, config: Config, offset: Duration, raise: fn(take Notice)) {
+  // Nothing but a stop ends the watch of a link.
+  claim stop.was_seen()
+  claim before health.ask(url, timeout) { url == site.health_url and timeout == config.timeout }
+
+  // A probe is judged by what the site answered, and never once a stop may have spoiled it.
+  claim before Link.observe(_, probe, windows, policy) {
+    windows == site.windows
+      and policy == config.policy
+      and last health.ask returned answer
+      and health.state_of(answer) == probe.state
+      and not stop.was_seen()
+      and after health.ask(_, _) returned _ { stop.is_due returned false }
+  }
+
+  // No finding is skipped, and each decision to tell the team becomes one notice that says so.
+  claim before stop.sleep(_) {
+    Link.observe.calls.size == health.state_of.calls.count(call => call.result is some(some(_)))
+      and Notice.new.calls.size == Link.observe.calls.count(call => call.result is some(some(_)))
+  }
+
+  claim before Notice.new(name, state, reason, at) {
+    last Link.observe(_, probe, _, _) returned some(decided)
+      and (name, state, reason, at) == (site.name, probe.state, decided, probe.finished)
+  }
+
   began = Clock.now()
   var link = Link.new(began)
   var schedule = Schedule.new(config.interval, config.timeout, offset, began, Clock.monotonic())
 
-  while tasks.sleep(schedule.pause(site.windows, Clock.now(), Clock.monotonic())) is :woke {
+  while stop.sleep(schedule.pause(site.windows, Clock.now(), Clock.monotonic())) {
     started = Clock.now()
     schedule.start_probe(started, Clock.monotonic())
     answer = health.ask(site.health_url, config.timeout)
-    if tasks.is_canceled() { return }
+    if stop.is_due() { return }
 
     state = health.state_of(answer) else {
       Log.line("{site.name} wasn't probed: {answer.describe()}")
