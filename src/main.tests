@@ -425,6 +425,23 @@ test "a notice that's still unsent when a window begins is held until it ends" {
   })
 }
 
+test "a try is cut off as a window begins, and made again when it ends" {
+  scene(() => {
+    watcher = start_watching(["leeds"], [window(12s, 1m)])
+    since = checkpoint()
+    set_peer("pager", :stall)
+    set_peer("leeds", :down)
+    wait(3.1s)
+    expect watcher.stderr().contains("the pager didn't take")
+
+    set_peer("pager", :ok)
+    wait(47s)
+    expect since.outgoing_calls("POST").size == 1
+    wait(3s)
+    expect told("leeds") == "up first_probe, down switched, down window_ended"
+  })
+}
+
 test "setting the date past a window reports the outage, and doesn't lift the suppression" {
   scene(() => {
     _ = start_watching(["leeds"], [window(1h, 2h)])

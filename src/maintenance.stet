@@ -12,6 +12,24 @@ pub fn covers(windows: [Window], moment: Moment) -> Bool {
   windows.any(window => window.start <= moment < window.end)
 }
 
+// Returns how long it is from `moment` until a window, or `most` if that's less. In one, it's 0.
+pub fn time_clear(windows: [Window], moment: Moment, most: Duration) -> Duration {
+  require most > 0s
+  claim 0s <= result <= most
+  claim (result == 0s) == covers(windows, moment)
+  claim if result > 0s {
+    every window in windows { window.end <= moment or result <= window.start - moment }
+  }
+
+  claim if 0s < result < most {
+    any window in windows { result == window.start - moment }
+  }
+
+  start =
+    windows.filter(window => window.end > moment).map(window => window.start).min() else return most
+  if start <= moment { 0s } else { min(start - moment, most) }
+}
+
 // Returns the earliest end of a window that's later than `moment`.
 pub fn next_end(windows: [Window], moment: Moment) -> Moment? {
   claim (result is none) == every window in windows { window.end <= moment }

@@ -12,6 +12,13 @@ test "a window includes its start, and not its end" {
   expect not covers(windows, minute(each(9, 20)))
 }
 
+test "the time that's clear runs to the next window, in whatever order they're listed" {
+  windows = [between(50, 60), between(0, 5), between(10, 20)]
+  expect time_clear(windows, minute(5), 8m) == 5m
+  expect time_clear(windows, minute(each(0, 10, 19)), 8m) == 0s
+  expect time_clear(windows, minute(each(20, 42, 60)), 8m) == 8m
+}
+
 test "only the first probe after a window finds that it has ended" {
   windows = [between(10, 20)]
   expect phase_at(windows, 5, 8, 9) == :clear

@@ -29,11 +29,12 @@ pub fn Notice.new(link: Str, state: State, reason: Reason, at: Moment) -> Notice
 }
 
 // Every attempt has the same key, so the pager can drop a repeat if its reply was lost.
-fn Pager.post(self, notice: Notice) -> web.SendResult {
+fn Pager.post(self, notice: Notice, timeout: Duration) -> web.SendResult {
   claim before web.Client.send(_, _, request) {
     request.headers == [("idempotency-key", notice.id)]
       and request.body is :json(body)
       and body == json.encode(notice)
+      and request.timeout == timeout
   }
 
   claim last web.Client.send returned answer and identical(answer, result)
@@ -42,7 +43,7 @@ fn Pager.post(self, notice: Notice) -> web.SendResult {
     method: "POST",
     headers: [("idempotency-key", notice.id)],
     body: :json(json.encode(notice)),
-    timeout: attempt_timeout,
+    timeout,
     status_only: true,
   }
 
@@ -55,15 +56,21 @@ fn is_accepted(answer: web.SendResult) -> Bool {
   answer is :response(response) and response.ok()
 }
 
-fn is_held(windows: [Window]) -> Bool {
-  claim last Clock.now returned now
-    and result == any window in windows { window.start <= now < window.end }
+// Returns how long a try that begins now may take, or none during a window. It has to be over when
+// the next window begins, or one that was slow to connect would send its notice in that window.
+fn time_for_try(windows: [Window]) -> Duration? {
+  claim last Clock.now returned now and match result {
+    none => any window in windows { window.start <= now < window.end }
+    some(time) => time > 0s
+      and every window in windows { window.end <= now or time <= window.start - now }
+  }
 
-  maintenance.covers(windows, Clock.now())
+  time = maintenance.time_clear(windows, Clock.now(), attempt_timeout)
+  if time > 0s { time } else { none }
 }
 
 spec fn was_taken() -> Bool {
-  any Pager.post(_, _) returned answer {
+  any Pager.post(_, _, _) returned answer {
     answer is :response(response) and 200 <= response.status <= 299
   }
 }
@@ -73,10 +80,12 @@ spec fn was_taken() -> Bool {
 // lost.
 pub fn Pager.deliver(self, notice: Notice, windows: [Window]) -> Bool {
   // Not even a retry is sent during a window.
-  claim before Pager.post(_, _) { last is_held(windows) returned false }
+  claim before Pager.post(_, _, limit) {
+    last time_for_try(windows) returned some(time) and limit == time
+  }
 
   // It posts this notice alone, and never again once the pager has taken it.
-  claim before Pager.post(_, posted) { posted == notice and not was_taken() }
+  claim before Pager.post(_, posted, _) { posted == notice and not was_taken() }
   claim result == was_taken()
 
   // Only a stop makes it give up, and no answer can silence a link for long.
@@ -85,12 +94,12 @@ pub fn Pager.deliver(self, notice: Notice, windows: [Window]) -> Bool {
 
   var failures = 0
   loop {
-    if is_held(windows) {
+    timeout = time_for_try(windows) else {
       if not stop.sleep(1s) { return false }
       continue
     }
 
-    answer = @post(notice)
+    answer = @post(notice, timeout)
     if is_accepted(answer) { return true }
     if stop.is_due() { return false }
 

@@ -50,3 +50,9 @@ test "a notice is held from the first moment of a window until its end" {
   expect deliver_outage(windows)
   expect start + 1m <= Clock.now() < start + 1m + 1.1s
 }
+
+test "a try has 10 s, or only the time until a window" {
+  start = Clock.now() + 4s
+  expect time_for_try([]) == 10s
+  expect time_for_try([Window { start, end: start + 1m }]) is some(time) and 3.9s < time <= 4s
+}
