@@ -1,10 +1,8 @@
 fn second(n: Int) -> Moment { Moment.epoch() + 1s * n }
 
 // Returns the seconds at which five probes start, with an interval of 10 s and a timeout of 3 s.
-fn starts(probe_takes: Duration, window_end: Int? = none) -> List<Int> {
-  var windows = List<Window>()
-  if window_end is some(end) { windows.push(Window { start: second(-9), end: second(end) }) }
-
+fn starts(probe_takes: Duration, window_ends: [Int] = []) -> List<Int> {
+  windows = window_ends.map(end => Window { start: second(end - 5), end: second(end) })
   zero = Clock.monotonic()
   var schedule = Schedule.new(10s, 3s, 1s, second(0), zero), elapsed = 0s, seconds = List<Int>()
   for _ in 0..5 {
@@ -26,13 +24,32 @@ test "a probe that outlasts the interval is followed at once by the next" {
 }
 
 test "a link is probed as its window ends, and then goes back to its own turn" {
-  expect starts(1s, window_end: 16) == [1, 11, 16, 21, 31]
+  expect starts(1s, window_ends: [16]) == [1, 11, 16, 21, 31]
 }
 
 test "no probe is left hanging across the end of a window" {
-  expect starts(3s, window_end: 13) == [1, 13, 21, 31, 41]
+  expect starts(3s, window_ends: [13]) == [1, 13, 21, 31, 41]
 }
 
 test "a window that ended before the watch began changes nothing" {
-  expect starts(1s, window_end: -1) == [1, 11, 21, 31, 41]
+  expect starts(1s, window_ends: [-1]) == [1, 11, 21, 31, 41]
+}
+
+test "each window gets a probe as it ends, in whatever order they're listed" {
+  expect starts(1s, window_ends: [27, -1, 16]) == [1, 11, 16, 21, 27]
+}
+
+test "a window that ended while a probe was held up gets one at once" {
+  windows = [Window { start: second(0), end: second(6) }]
+  zero = Clock.monotonic()
+  var schedule = Schedule.new(10s, 3s, 0s, second(0), zero)
+  schedule.start_probe(second(0), zero)
+  expect schedule.pause(windows, second(7), zero + 7s) == 0s
+}
+
+test "turns that were missed while the machine was frozen aren't made up" {
+  zero = Clock.monotonic()
+  var schedule = Schedule.new(10s, 3s, 1s, second(0), zero)
+  schedule.start_probe(second(95), zero + 95s)
+  expect schedule.pause([], second(95), zero + 95s) == 6s
 }

@@ -67,8 +67,14 @@ fn flush(notices: [Notice], site: Site, pager: Pager) -> List<Notice> {
 }
 
 fn probe_until_stopped(site: Site, config: Config, offset: Duration, raise: fn(take Notice)) {
-  // Nothing but a stop ends the watch of a link.
+  // Nothing but a stop ends the watch of a link, and it waits just as long as its schedule says.
   claim stop.was_seen()
+  claim before stop.sleep(time) {
+    last Schedule.pause(_, windows, _, _) returned pause
+      and time == pause
+      and windows == site.windows
+  }
+
   claim before health.ask(url, timeout) { url == site.health_url and timeout == config.timeout }
 
   // A probe is judged by what the site answered, and never once a stop may have spoiled it.
