@@ -41,7 +41,44 @@ data LinkEntry is Json { name: Name, url: Setting }
 data WindowEntry is Json { start: Moment, end: Moment, links: List<Text>? = none }
   where start < end, "a window must end after it starts"
 
+// Says whether `windows` has every entry that's for the named link, and nothing else.
+spec fn are_windows_of(name: Str, entries: [WindowEntry], windows: [Window]) -> Bool {
+  (every entry in entries {
+    if entry.is_for(name) {
+      any window in windows { entry.has_times_of(window) }
+    }
+  })
+    and every window in windows {
+      any entry in entries { entry.is_for(name) and entry.has_times_of(window) }
+    }
+}
+
+spec fn WindowEntry.is_for(self, name: Str) -> Bool {
+  if @links is some(names) {
+    any listed in names { listed == name }
+  } else {
+    true
+  }
+}
+
+spec fn WindowEntry.has_times_of(self, window: Window) -> Bool {
+  window.start == @start and window.end == @end
+}
+
 pub fn File.check(self) -> Config {
+  // Every link in the file is watched, with its own windows and no other's.
+  claim if succeeds {
+    result.sites.size == @links.size and every at, site in result.sites {
+      site.name == @links[at].name and are_windows_of(site.name, @windows, site.windows)
+    }
+  }
+
+  claim if succeeds {
+    result.policy.penalty == @damping.penalty
+      and result.policy.suppress_above == @damping.suppress_above
+      and result.policy.resume_below == @damping.resume_below
+  }
+
   if @links.is_empty() { fail Invalid { reason: "there are no links to watch" } }
 
   var names = Set<Text>()
@@ -83,6 +120,8 @@ fn WindowEntry.check(self, known: Set<Text>) {
 }
 
 fn windows_of(name: Str, entries: [WindowEntry]) -> List<Window> {
+  claim are_windows_of(name, entries, result)
+
   entries
     .filter(entry => entry.links is not some(names) or names.has(name))
     .map(entry => Window { start: entry.start, end: entry.end })

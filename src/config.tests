@@ -42,11 +42,24 @@ test "a window is for the links that it names, or else for all" {
   expect sites[1].windows.map(window => window.end - window.start) == [1h, 2h]
 }
 
+test "a timeout that's given is used" {
+  expect read(example.replace(`"30s"`, `"30s", "timeout": "7s"`)).timeout == 7s
+}
+
+test "a window may name several links, and a link may have many windows" {
+  extra =
+    `{"start": "2027-03-03T01:00:00Z", "end": "2027-03-03T04:00:00Z", "links": ["york", "leeds"]}`
+  sites = read(example.replace(`"windows": [`, `"windows": [` + extra + ",")).sites
+  expect sites[0].windows.map(window => window.end - window.start) == [3h, 2h]
+  expect sites[1].windows.map(window => window.end - window.start) == [3h, 1h, 2h]
+}
+
 test "numbers that can't work are refused" {
   expect complaint("750", each("2000", "2001")).contains("resume_below must be less")
   expect complaint(each("750", "1000"), each("0", "-1")).contains("must be more than 0")
   expect complaint("15m", each("0s", "-1m", "15", "soon")).contains("damping.half_life")
   expect complaint("30s", "0s").contains("probe.interval")
+  expect complaint(`"30s"`, `"30s", "timeout": "0s"`).contains("probe.timeout")
 }
 
 test "a mistake in a link or a window is refused" {
@@ -56,6 +69,11 @@ test "a mistake in a link or a window is refused" {
   expect complaint(`["york"]`, `["yrok"]`).contains("names yrok, which isn't a link")
   expect complaint(`["york"]`, "[]").contains("an empty list of links")
   expect complaint("T02:00", each("T01:00", "T00:00")).contains("must end after it starts")
+}
+
+test "a misspelled link is refused wherever it comes, so none is left without its window" {
+  expect complaint(`["york"]`, `["york", "leds"]`).contains("names leds")
+  expect complaint(`T03:00:00+01:00"`, `T03:00:00+01:00", "links": ["leds"]`).contains("names leds")
 }
 
 test "a misspelled field is refused, so it can't widen a window to every link" {
