@@ -23,6 +23,12 @@ test "a switch adds to what is left of the penalty" {
   expect damper.penalty(policy, start + 20m) == 750.0
 }
 
+test "a penalty starts at nothing, and has no ceiling" {
+  start = Clock.monotonic()
+  expect Damper.new().penalty(policy, MonotonicTime.distant_past()) == 0.0
+  expect after_switches(1000, start).penalty(policy, start + 10m) == 500_000.0
+}
+
 test "a penalty that only equals the upper threshold doesn't suppress" {
   expect not after_switches(2, Clock.monotonic()).is_suppressed
   expect after_switches(3, Clock.monotonic()).is_suppressed

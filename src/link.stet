@@ -22,6 +22,11 @@ pub type Link {
 }
 
 pub fn Link.new(now: Moment) -> Link {
+  // The team knows nothing yet, so the first state is news, and nothing is held against the link.
+  claim result.state is none and result.told is none
+  claim result.damper.last_penalty == 0.0 and not result.damper.is_suppressed
+  claim result.previous == Previous { started: now, was_during: false }
+
   Link { damper: Damper.new(), previous: Previous { started: now } }
 }
 
@@ -55,6 +60,12 @@ pub fn Link.observe(edit self, probe: Probe, windows: [Window], policy: Policy) 
   claim if not in_window and not @damper.is_suppressed { @told == probe.state }
   claim if old @told == probe.state and not outlasted { result is none }
   claim @told == if result is none { old @told } else { probe.state }
+
+  // The reason is true.
+  claim (result == :window_ended) == (result is not none and after_window)
+  claim if result == :first_probe { (old @told) is none }
+  claim if result == :suppression_lifted { old @damper.is_suppressed and not @damper.is_suppressed }
+  claim if result == :switched { (old @told) is not none and not old @damper.is_suppressed }
 
   // Each switch outside a window adds one penalty, and nothing else does.
   claim if earns {

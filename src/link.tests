@@ -33,6 +33,11 @@ test "when suppression lifts, the state is sent only if it differs from the last
   expect notices("^_^_^^^^^^^^^^^^^^^^") == flapping
 }
 
+test "a switch at the very probe that lifts suppression is sent, and earns its penalty" {
+  // The penalty is 661 at minute 13, and 1,661 with that switch, so the next one suppresses it.
+  expect notices("^_^_^^^^^^^^^_^^") == "{flapping}, 13 down suppression_lifted"
+}
+
 test "a link that keeps flapping stays quiet" { expect notices("^_".repeat(200)) == flapping }
 
 test "flapping in a window sends nothing, and isn't held against the link afterward" {
