@@ -7,6 +7,8 @@ import ./damping { Points, Policy }
 import ./maintenance { Window }
 
 pub data Config { interval: Period, timeout: Period, policy: Policy, sites: List<Site> }
+  where sites.size > 0
+
 pub data Site { name: Text, health_url: Url, windows: List<Window> }
 pub type Period = Duration where it > 0s
 

@@ -2,6 +2,10 @@
 //
 // Watches the links to branch sites, and pages the team when one goes down or comes back.
 // PAGER_URL says where the paging service is, and PAGER_TOKEN is its token.
+
+// A panic in one link's task would end the watch of them all, and lose their unsent notices.
+must only panic explicitly
+
 import cli
 import client
 import io

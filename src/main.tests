@@ -3,7 +3,8 @@ import json
 import tasks
 import server/scenarios {
   Behavior, Checkpoint, FakeResponse, HostProcess, checkpoint, move_clock, set_peer_behavior,
-  PeerRequest, Peers, peer_address, run_command, set_peer, start_command, wait, write_file,
+  PeerRequest, Peers, peer_address, read_file, run_command, set_peer, start_command, wait,
+  write_file,
 }
 
 with scenarios
@@ -193,6 +194,24 @@ test "a bad config is reported, and nothing is probed" {
     run = run_command("links.json")
     expect run.exit_code == 2 and run.stderr == "linkwatch: two links are named leeds\n"
     expect Peers.probes.is_empty()
+  })
+}
+
+test "a window that never ends, or times that are absurdly long, don't break a watch or a stop" {
+  scene(() => {
+    write_config(
+      ["leeds", "york"],
+      [`{"start": "0001-01-01T00:00:00Z", "end": "9999-12-31T23:59:59Z", "links": ["york"]}`],
+    )
+    file = read_file("links.json") else panic("it was just written")
+    probe = each(`{"interval": "2000000h"}`, `{"timeout": "2000000h"}`)
+    write_file("links.json", `{"probe": ` + probe + "," + file[1..])
+
+    watcher = start_command("links.json")
+    wait(1m)
+    watcher.signal(:term)
+    expect watcher.wait_for_exit(500ms) == 0
+    expect told("leeds") == "up first_probe" and told("york") == ""
   })
 }
 
