@@ -25,6 +25,7 @@ The spec is silent on these. Each has the answer that the program gives today.
 - Penalties go on decaying during a window. Setting the date doesn't change them, and a restart forgets them.
 - If a link's state changed during a window and it isn't suppressed, the new state is sent when the window ends, even if it's up.
 - A notice is retried for as long as the watcher runs, whatever the pager answers, and the link's later notices wait behind it in memory. Each try has 10 s, or until the link's next window begins if that's sooner. The delay doubles from 1 s to 1 minute, less some jitter, and a Retry-After is obeyed up to 10 minutes, except by the last try at a stop.
+- A post that leaves just before a window may arrive just after it has begun.
 - A notice that's held by a window isn't sent at a stop, and is listed as unsent.
 - If this machine has no socket for a probe, that's logged and the link keeps its state. The watcher doesn't start unless it may open three files for each link, and 64 more.
 - The config is refused if it has an unknown field, no links, two links with one name, or a window that names no link or an unknown one. Its numbers and times must be above 0, and `resume_below` must be under `suppress_above`.
