@@ -133,13 +133,13 @@ test "a site that answers with a 2xx is up, however long its body takes" {
   })
 }
 
-test "a site that redirects is down, even if the other address is healthy" {
+test "a site that redirects is down, and the redirect isn't followed" {
   scene(() => {
     _ = start_watching(["leeds"])
     set_peer_behavior("leeds", Behavior {
       path: "/health",
       response: :status(302),
-      headers: [("location", "/sign-in")],
+      headers: [("location", "/health/moved")],  // The client would follow none outside /health.
     })
 
     since = checkpoint()
