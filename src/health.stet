@@ -5,10 +5,15 @@ import ./link { State }
 // Each call has a connection of its own, and the status alone decides, so a site can't hold a probe
 // with an endless body.
 pub fn ask(url: Url, timeout: Duration) -> web.SendResult {
-  claim before web.send(_, request) {
-    request.timeout == timeout and request.status_only and request.max_redirects == 0
+  claim before web.send(to, request) {
+    to == url
+      and request.method == "GET"
+      and request.timeout == timeout
+      and request.status_only
+      and request.max_redirects == 0
   }
 
+  claim never uses network except [web.send]
   claim last web.send returned answer and identical(answer, result)
 
   web.send(url, web.Request { timeout, status_only: true })

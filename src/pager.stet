@@ -25,6 +25,8 @@ pub data Notice { id: Text, link: Text, state: State, reason: Reason, at: Moment
 pub Notice is Json
 
 pub fn Notice.new(link: Str, state: State, reason: Reason, at: Moment) -> Notice {
+  claim result == Notice { id: result.id, link, state, reason, at }
+
   Notice { id: "{uuid.v4(Random.bytes(16))}", link, state, reason, at }
 }
 
@@ -79,9 +81,11 @@ spec fn was_taken() -> Bool {
 // is retried, since a wrong token or route may be mended at the pager, and an outage mustn't be
 // lost.
 pub fn Pager.deliver(self, notice: Notice, windows: [Window]) -> Bool {
-  // Not even a retry is sent during a window.
+  // Not even a retry is sent during a window, and no wait comes between the check and the post.
   claim before Pager.post(_, _, limit) {
-    last time_for_try(windows) returned some(time) and limit == time
+    last time_for_try(windows) returned some(time)
+      and limit == time
+      and after stop.sleep(_) returned _ { time_for_try called }
   }
 
   // It posts this notice alone, and never again once the pager has taken it.

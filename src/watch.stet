@@ -56,6 +56,7 @@ fn flush(notices: [Notice], site: Site, pager: Pager) -> List<Notice> {
   // A notice is only tried once all those before it were taken, and just the rest are returned.
   claim before Pager.deliver(_, notice, _) { notices.get(delivered_count()) == notice }
   claim result == notices[delivered_count()..]
+  claim if not result.is_empty() { Pager.deliver returned false }
 
   for at, notice in notices {
     invariant delivered_count() == at
@@ -89,7 +90,9 @@ fn probe_until_stopped(site: Site, config: Config, offset: Duration, raise: fn(t
 
   // No finding is skipped, and each decision to tell the team becomes one notice that says so.
   claim before stop.sleep(_) {
-    Link.observe.calls.size == health.state_of.calls.count(call => call.result is some(some(_)))
+    health.state_of.calls.size == health.ask.calls.size
+      and Link.observe.calls.size
+        == health.state_of.calls.count(call => call.result is some(some(_)))
       and Notice.new.calls.size == Link.observe.calls.count(call => call.result is some(some(_)))
   }
 
@@ -103,6 +106,8 @@ fn probe_until_stopped(site: Site, config: Config, offset: Duration, raise: fn(t
   var schedule = Schedule.new(config.interval, config.timeout, offset, began, Clock.monotonic())
 
   while stop.sleep(schedule.pause(site.windows, Clock.now(), Clock.monotonic())) {
+    invariant health.state_of.calls.size == health.ask.calls.size
+
     started = Clock.now()
     schedule.start_probe(started, Clock.monotonic())
     answer = health.ask(site.health_url, config.timeout)
