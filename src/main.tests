@@ -1,5 +1,4 @@
 // These tests run the real main against fake services, on a simulated network and clock.
-import arrays
 import json
 import tasks
 import server/scenarios {
@@ -679,13 +678,9 @@ test "whatever the sites and the pager do, the team hears what the model says, a
   penalties_last: Bool,
 ) {
   // In the end the windows are over and the pager works, so everything can be delivered.
-  last = story[story.size - 1]
-  rounds = story + [
-    Round {
-      sites: arrays.map(last.sites, site => SiteRound { ..site, is_maintenance: false }),
-      pager: :well,
-    },
-  ]
+  var ending = Round { ..story[story.size - 1], pager: :well }
+  for edit site in ending.sites { site.is_maintenance = false }
+  rounds = story + [ending]
   names: [Str] = ["leeds", "york"]
 
   scene(() => {
