@@ -71,6 +71,11 @@ test "a mistake in a link or a window is refused" {
   expect complaint("T02:00", each("T01:00", "T00:00")).contains("must end after it starts")
 }
 
+test "an address that the client would never send is refused, and not taken for an outage" {
+  path = each("/./health", "/api/../health", "/%2e%2e/health", "/health%00")
+  expect complaint("leeds.example/health", "leeds.example{path}").contains("the url of leeds")
+}
+
 test "a misspelled link is refused wherever it comes, so none is left without its window" {
   expect complaint(`["york"]`, `["york", "leds"]`).contains("names leds")
   expect complaint(`T03:00:00+01:00"`, `T03:00:00+01:00", "links": ["leds"]`).contains("names leds")
