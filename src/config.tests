@@ -1,4 +1,6 @@
 import system { FakeDisk }
+import web
+import ./health
 
 const example = """
   \{
@@ -74,6 +76,29 @@ test "a mistake in a link or a window is refused" {
 test "an address that the client would never send is refused, and not taken for an outage" {
   path = each("/./health", "/api/../health", "/%2e%2e/health", "/health%00")
   expect complaint("leeds.example/health", "leeds.example{path}").contains("the url of leeds")
+}
+
+table UrlPiece  | spelling: Str {
+  slash         | "/"
+  dot           | "."
+  word          | "up"
+  semicolon     | ";"
+  query         | "?"
+  percent       | "%"
+  escaped_dot   | "%2e"
+  twice_escaped | "%252E"
+  escaped_slash | "%2F"
+  escaped_nul   | "%00"
+  overlong      | "%C0"
+}
+
+test "an address is accepted just when a probe can be sent to it" (pieces: List<UrlPiece>) {
+  address = "http://leeds.example/" + pieces.map(piece => piece.spelling).join("")
+  url = settings.parse_url(system.any_setting(address)) else panic("each piece may be in a URL")
+  with Http = web.FakeHttp {} {
+    expect (complaint("http://leeds.example/health", address) == "accepted")
+      == (health.ask(url, 3s) is :response(_))
+  }
 }
 
 test "a misspelled link is refused wherever it comes, so none is left without its window" {
