@@ -3,6 +3,7 @@ import json { Json }
 import settings
 import system { Setting }
 import time
+import web
 import ./damping { Points, Policy }
 import ./maintenance { Window }
 
@@ -92,8 +93,7 @@ pub fn File.check(self) -> Config {
 
   var sites = List<Site>()
   for link in @links {
-    health_url = settings.parse_url(link.url)
-      else fail Invalid { reason: "the url of {link.name} must be an http or https address" }
+    health_url = link.health_url()
     sites.push(Site { name: link.name, health_url, windows: windows_of(link.name, @windows) })
   }
 
@@ -108,6 +108,17 @@ pub fn File.check(self) -> Config {
     },
     sites,
   }
+}
+
+// The client won't send to every URL that parses, and such a link would always look down.
+fn LinkEntry.health_url(self) -> Url {
+  url = settings.parse_url(@url)
+    else fail Invalid { reason: "the url of {@name} must be an http or https address" }
+  _ = web.site(url) catch e {
+    fail Invalid { reason: "the url of {@name} can't be probed: {e}" }
+  }
+
+  url
 }
 
 fn WindowEntry.check(self, known: Set<Text>) {
