@@ -605,6 +605,19 @@ test "closing its terminal stops it cleanly, so an unsent notice is listed" {
   })
 }
 
+test "a second Ctrl-C doesn't lose the list of unsent notices" {
+  scene(() => {
+    watcher = start_watching(["leeds"])
+    set_peer("pager", :down)
+    flap("leeds", 1)
+    watcher.signal(:int)
+    wait(1s)
+    watcher.signal(:int)
+    expect watcher.wait_for_exit(4.5s) == 1
+    expect listed(watcher, "leeds") == ["down"]
+  })
+}
+
 test "a link that recovers while the watcher is off is reported up when it's back" {
   scene(() => {
     watcher = start_watching(["leeds"])
