@@ -1,6 +1,7 @@
 // These tests run the real main against fake services, on a simulated network and clock.
 import json
 import tasks
+import unix
 import server/scenarios {
   Behavior, Checkpoint, PeerResponse, FakeResponse, HostProcess, checkpoint, move_clock,
   set_peer_behavior, PeerRequest, Peers, peer_address, read_file, run_command, set_peer,
@@ -615,6 +616,36 @@ test "a second Ctrl-C doesn't lose the list of unsent notices" {
     watcher.signal(:int)
     expect watcher.wait_for_exit(4.5s) == 1
     expect listed(watcher, "leeds") == ["down"]
+  })
+}
+
+table StopSignal | kind: unix.SignalKind {
+  interrupt      | :int
+  terminate      | :term
+  hang_up        | :hup
+}
+
+// Each signal comes with the milliseconds that pass after it. They all fit in the last try's 5 s.
+type Milliseconds = Int where 0 <= it <= 1000
+type StopSignals = List<(StopSignal, Milliseconds)> where 1 <= it.size <= 4
+
+test "however it's asked to stop, and however often, a notice is delivered or else listed" (
+  signals: StopSignals,
+  is_pager_back: Bool,
+) {
+  scene(() => {
+    watcher = start_watching(["leeds"])
+    set_peer("pager", :down)
+    flap("leeds", 1)
+    set_peer("pager", if is_pager_back { :slow(4.5s) } else { :stall })
+    for (signal, pause) in signals {
+      watcher.signal(signal.kind)
+      wait(Duration.from_ms(pause))
+    }
+
+    expect watcher.wait_for_exit(5.5s) == if is_pager_back { 0 } else { 1 }
+    expect told("leeds").ends_with("down switched") == is_pager_back
+    expect listed(watcher, "leeds") == if is_pager_back { [] } else { ["down"] }
   })
 }
 
