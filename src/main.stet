@@ -14,13 +14,13 @@ import sockets
 import unix
 import ./config { Config }
 import ./health
-import ./pager
+import ./pager { Notice }
 import ./watch
 
 // The claims on these functions cover the whole program, since there's no way round them.
 claim never uses network except [health.ask, pager.Pager.post]
 claim never uses pager.Pager.post except [pager.Pager.deliver]
-claim never uses pager.Pager.deliver except [watch.watch_site]
+claim never uses pager.Pager.deliver except [watch.watch_site, watch.flush]
 
 // Watches site links, and pages the team when one goes down or comes back.
 data Options {
@@ -49,11 +49,21 @@ fn main() -> u8 {
 
   Log.line("links to watch: {setup.sites.size}")
 
-  (unsent, _) = sockets.until_signal([:int, :term, :hup], watch.last_call * 2, () => {
+  (exit_code, _) = sockets.until_signal([:int, :term, :hup], watch.last_call * 2, () => {
     // The client would log each probe that fails, where the watch logs only the changes.
-    with Http = client.new_pool(quiet: true) { watch.run(setup, paging) }
+    with Http = client.new_pool(quiet: true) {
+      backlogs = watch.run(setup, paging)
+
+      // Another Ctrl-C would kill the program before it had said what's unsent.
+      sockets.ignore_signals([:int], () => report_unsent(watch.last_try(backlogs, paging)))
+    }
   })
 
+  exit_code
+}
+
+// Lists the notices, and returns the exit code.
+fn report_unsent(unsent: [Notice]) -> u8 {
   for notice in unsent {
     Log.line("the pager may not know that {notice.link} was {notice.state.name} at {notice.at}")
   }

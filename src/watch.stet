@@ -5,6 +5,7 @@ import tasks
 import ./config { Config, Site }
 import ./health
 import ./link { Link, Probe }
+import ./maintenance { Window }
 import ./pager { Notice, Pager }
 import ./schedule { Schedule }
 import ./stop
@@ -16,22 +17,31 @@ pub const last_call = 5s
 // trying both IPv4 and IPv6, and a call to the pager. The rest are the runtime's own.
 pub fn files_needed(config: Config) -> Int { 3 * config.sites.size + 64 }
 
-// Watches every link until it's canceled, and returns the notices that the pager hasn't accepted.
-pub fn run(config: Config, pager: Pager) -> List<Notice> {
-  spacing = config.interval / config.sites.size
-  unsent = tasks.map_index(config.sites.size, at => {
-    watch_site(config.sites[at], config, spacing * at, pager)
-  })
+// A link's notices that the pager hadn't accepted when its watch ended, in order.
+pub type Backlog { windows: List<Window>, notices: List<Notice> }
 
+// Watches every link until it's canceled.
+pub fn run(config: Config, pager: Pager) -> List<Backlog> {
+  spacing = config.interval / config.sites.size
+  tasks.map_index(
+    config.sites.size,
+    at => watch_site(config.sites[at], config, spacing * at, pager),
+  )
+}
+
+// Gives the pager a last chance at the backlogs, and returns the notices that it didn't accept.
+pub fn last_try(backlogs: [Backlog], pager: Pager) -> List<Notice> {
+  unsent = tasks.uncanceled(last_call, () => tasks.map(backlogs, backlog => flush(backlog, pager)))
   unsent.flat_map(notices => notices)
 }
 
 // Probing never waits for the pager. The notices wait in the link's outbox, and go out in order.
-fn watch_site(site: Site, config: Config, offset: Duration, pager: Pager) -> List<Notice> {
-  // Even the last try at a stop is held by the link's windows.
+fn watch_site(site: Site, config: Config, offset: Duration, pager: Pager) -> Backlog {
+  // The link's windows hold its notices, now and in the last try at a stop.
   claim before Pager.deliver(_, _, windows) { windows == site.windows }
+  claim result.windows == site.windows
 
-  queue.Queue<Notice>.new(system.no_limit).with_handle(outbox => {
+  notices = queue.Queue<Notice>.new(system.no_limit).with_handle(outbox => {
     var unsent = List<Notice>()
     _ = tasks.all(
       () => {
@@ -45,23 +55,27 @@ fn watch_site(site: Site, config: Config, offset: Duration, pager: Pager) -> Lis
     )
 
     unsent.append(queue.drain(outbox))
-    tasks.uncanceled(last_call, () => flush(unsent, site, pager))
+    unsent
   })
+
+  Backlog { windows: site.windows, notices }
 }
 
 spec fn delivered_count() -> Int { Pager.deliver.calls.count(call => call.result == true) }
 
 // Delivers notices in order until time runs out, and returns the rest.
-fn flush(notices: [Notice], site: Site, pager: Pager) -> List<Notice> {
+fn flush(backlog: Backlog, pager: Pager) -> List<Notice> {
+  claim before Pager.deliver(_, _, windows) { windows == backlog.windows }
+
   // A notice is only tried once all those before it were taken, and just the rest are returned.
-  claim before Pager.deliver(_, notice, _) { notices.get(delivered_count()) == notice }
-  claim result == notices[delivered_count()..]
+  claim before Pager.deliver(_, notice, _) { backlog.notices.get(delivered_count()) == notice }
+  claim result == backlog.notices[delivered_count()..]
   claim if not result.is_empty() { Pager.deliver returned false }
 
-  for at, notice in notices {
+  for at, notice in backlog.notices {
     invariant delivered_count() == at
 
-    if not pager.deliver(notice, site.windows) { return copy notices[at..] }
+    if not pager.deliver(notice, backlog.windows) { return copy backlog.notices[at..] }
   }
 
   []
