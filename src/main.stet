@@ -14,6 +14,7 @@ import sockets
 import unix
 import ./config { Config }
 import ./health
+import ./open_files
 import ./pager { Notice }
 import ./watch
 
@@ -39,7 +40,7 @@ fn main() -> u8 {
   paging = pager.from_env() catch e { return io.report(2, "linkwatch: {e}") }
 
   // With too few, hung probes would take every socket, and the other links would go unwatched.
-  needed = watch.files_needed(setup)
+  needed = open_files.needed(setup, paging)
   if Process.resource_limit(:files) is :ok(allowed, _) and allowed < needed {
     return io.report(
       2,

@@ -21,6 +21,10 @@ pub fn from_env() -> Pager {
   Pager { api: web.from_env(url: "PAGER_URL", bearer: "PAGER_TOKEN") }
 }
 
+pub fn Pager.address(self) -> Text {
+  @api.site.address_of("/notices") else panic("/notices is a valid path")
+}
+
 pub data Notice { id: Text, link: Text, state: State, reason: Reason, at: Moment }
 pub Notice is Json
 

@@ -13,10 +13,6 @@ import ./stop
 // How long a stop waits for the pager to take the notices that are left.
 pub const last_call = 5s
 
-// Returns how many open files it takes for every link to hang at once. Each may have a probe that's
-// trying both IPv4 and IPv6, and a call to the pager. The rest are the runtime's own.
-pub fn files_needed(config: Config) -> Int { 3 * config.sites.size + 64 }
-
 // A link's notices that the pager hadn't accepted when its watch ended, in order.
 pub type Backlog { windows: List<Window>, notices: List<Notice> }
 

@@ -87,7 +87,7 @@ async def main():
             preexec_fn=lambda: resource.setrlimit(resource.RLIMIT_NOFILE, (open_files, open_files)))
 
     # It refuses to start with too few open files, and works with the fewest that it accepts.
-    enough = 3 * len(urls) + 64
+    enough = 2 * len(urls) + 64
     refused = await start(enough - 1, asyncio.subprocess.PIPE)
     try:
         _, complaint = await asyncio.wait_for(refused.communicate(), 20)
