@@ -424,6 +424,30 @@ test "a probe that could hang across a window's end is put off until then" {
   })
 }
 
+// Watches links that share one window, and returns when each was probed, from the window's end.
+fn probes_around_window(link_count: Int, end: Duration) -> List<List<Duration>> {
+  now = Clock.now()
+  since = checkpoint()
+  names = List.filled_by(link_count, at => "site{at}")
+  for_all = json.object().put("start", now).put("end", now + end).finish()
+  _ = start_watching(names.map(name => name[..]), [for_all])
+  wait(end)
+
+  probes = since.outgoing_calls("GET")
+  names.map(name => {
+    probes
+      .filter(call => call.peer == name)
+      .map(call => Duration.from_ms(call.at - since.since) - end)
+  })
+}
+
+test "links that share a window aren't all probed in the moment that it ends" {
+  scene(() => {
+    times = probes_around_window(40, 15s).flat_map(times => times)
+    expect times.count(time => 0s <= time < 50ms) <= 12
+  })
+}
+
 test "a window that ended before the start plays no part" {
   scene(() => {
     _ = start_watching(["leeds"], [window(-2h, -1h)])
