@@ -448,6 +448,24 @@ test "links that share a window aren't all probed in the moment that it ends" {
   })
 }
 
+type LinkCount = Int where 1 <= it <= 12
+type WindowMs = Int where 1000 <= it <= 21_000
+
+test "whenever a window ends, probes never come in a crowd, and each link's comes promptly" (
+  link_count: LinkCount,
+  length: WindowMs,
+) {
+  scene(() => {
+    by_link = probes_around_window(link_count, Duration.from_ms(length))
+    for times in by_link {
+      expect times.any(time => 0s <= time <= 5ms * link_count + 10ms)  // with its time in transit
+    }
+
+    all_times = by_link.flat_map(times => times).sorted()
+    for at in 3..all_times.size { expect all_times[at] - all_times[at - 3] >= 5ms }
+  })
+}
+
 test "a window that ended before the start plays no part" {
   scene(() => {
     _ = start_watching(["leeds"], [window(-2h, -1h)])
