@@ -2,36 +2,58 @@
 import ./config { Period }
 import ./maintenance { Window }
 
-pub type Schedule { interval: Period, timeout: Period, due: MonotonicTime, last_started: Moment }
+// How far apart the links are probed as a window ends. If they all went at once, their TLS
+// handshakes would queue until they timed out, and healthy links would look down.
+const window_end_spacing = 5ms
 
-// The first probe is `offset` from now, so that the links can be spread across the interval.
+// Where a link comes among the others: how long after the start its first probe is, and how long
+// after a window's end.
+pub data Place { offset: Duration, lag: Duration } where lag >= 0s
+
+// Spreads the links evenly across the interval.
+pub fn Place.new(position: Size, link_count: Size, interval: Period) -> Place {
+  require position < link_count
+  claim result.lag <= 5ms * position
+
+  spacing = interval / link_count
+  Place { offset: spacing * position, lag: min(spacing, window_end_spacing) * position }
+}
+
+pub type Schedule {
+  interval: Period,
+  timeout: Period,
+  place: Place,
+  due: MonotonicTime,
+  last_started: Moment,
+}
+
 pub fn Schedule.new(
   interval: Period,
   timeout: Period,
-  offset: Duration,
+  place: Place,
   now: Moment,
   tick: MonotonicTime,
 ) -> Schedule {
-  Schedule { interval, timeout, due: tick + offset, last_started: now }
+  Schedule { interval, timeout, place, due: tick + place.offset, last_started: now }
 }
 
 // Returns how long to wait for the next probe. One that might still be hanging when a window ends
-// is put off until then, so that the link is seen as it is at that moment.
+// is put off until then, so that the link is seen as the window left it.
 pub fn Schedule.pause(self, windows: [Window], now: Moment, tick: MonotonicTime) -> Duration {
-  // It never sleeps past the end of a window that no probe has followed yet.
+  // It never sleeps more than its lag past the end of a window that no probe has followed yet.
   claim every window in windows {
-    window.end <= @last_started or result <= max(window.end - now, 0s)
+    window.end <= @last_started or result <= max(window.end - now + @place.lag, 0s)
   }
 
-  // Only a window's end moves a probe from its turn, and it's put off by one timeout at most.
-  claim 0s <= result <= max(@due - tick, 0s) + @timeout
+  // Only a window's end moves a probe from its turn, and by one timeout and its lag at most.
+  claim 0s <= result <= max(@due - tick, 0s) + @timeout + @place.lag
   claim result == max(@due - tick, 0s) or any window in windows {
-    window.end > @last_started and result == max(window.end - now, 0s)
+    window.end > @last_started and result == max(window.end - now + @place.lag, 0s)
   }
 
   until_due = max(@due - tick, 0s)
   end = maintenance.next_end(windows, @last_started) else return until_due
-  if end - now <= until_due + @timeout { max(end - now, 0s) } else { until_due }
+  if end - now <= until_due + @timeout { max(end - now + @place.lag, 0s) } else { until_due }
 }
 
 // Records that a probe is starting. Turns that were missed aren't made up.

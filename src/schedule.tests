@@ -1,10 +1,12 @@
 fn second(n: Int) -> Moment { Moment.epoch() + 1s * n }
 
 // Returns the seconds at which five probes start, with an interval of 10 s and a timeout of 3 s.
-fn starts(probe_takes: Duration, window_ends: [Int] = []) -> List<Int> {
+fn starts(probe_takes: Duration, window_ends: [Int] = [], lag: Duration = 0s) -> List<Int> {
   windows = window_ends.map(end => Window { start: second(end - 5), end: second(end) })
   zero = Clock.monotonic()
-  var schedule = Schedule.new(10s, 3s, 1s, second(0), zero), elapsed = 0s, seconds = List<Int>()
+  var schedule = Schedule.new(10s, 3s, Place { offset: 1s, lag }, second(0), zero)
+  var elapsed = 0s
+  var seconds = List<Int>()
   for _ in 0..5 {
     elapsed += schedule.pause(windows, second(0) + elapsed, zero + elapsed)
     schedule.start_probe(second(0) + elapsed, zero + elapsed)
@@ -31,6 +33,17 @@ test "no probe is left hanging across the end of a window" {
   expect starts(3s, window_ends: [13]) == [1, 13, 21, 31, 41]
 }
 
+test "a link's probe comes its lag after a window's end" {
+  expect starts(1s, window_ends: [16], lag: 2s) == [1, 11, 18, 21, 31]
+  expect starts(1s, window_ends: [20], lag: 2s) == [1, 11, 22, 31, 41]
+}
+
+test "links follow a window's end 5 ms apart, or closer if that would take over an interval" {
+  expect Place.new(0, 400, 10s) == Place { offset: 0s, lag: 0s }
+  expect Place.new(200, 400, 10s) == Place { offset: 5s, lag: 1s }
+  expect Place.new(3000, 4000, 10s) == Place { offset: 7.5s, lag: 7.5s }
+}
+
 test "a window that ended before the watch began changes nothing" {
   expect starts(1s, window_ends: [-1]) == [1, 11, 21, 31, 41]
 }
@@ -42,14 +55,14 @@ test "each window gets a probe as it ends, in whatever order they're listed" {
 test "a window that ended while a probe was held up gets one at once" {
   windows = [Window { start: second(0), end: second(6) }]
   zero = Clock.monotonic()
-  var schedule = Schedule.new(10s, 3s, 0s, second(0), zero)
+  var schedule = Schedule.new(10s, 3s, Place { offset: 0s, lag: 0s }, second(0), zero)
   schedule.start_probe(second(0), zero)
   expect schedule.pause(windows, second(7), zero + 7s) == 0s
 }
 
 test "turns that were missed while the machine was frozen aren't made up" {
   zero = Clock.monotonic()
-  var schedule = Schedule.new(10s, 3s, 1s, second(0), zero)
+  var schedule = Schedule.new(10s, 3s, Place { offset: 1s, lag: 0s }, second(0), zero)
   schedule.start_probe(second(95), zero + 95s)
   expect schedule.pause([], second(95), zero + 95s) == 6s
 }

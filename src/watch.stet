@@ -7,7 +7,7 @@ import ./health
 import ./link { Link, Probe }
 import ./maintenance { Window }
 import ./pager { Notice, Pager }
-import ./schedule { Schedule }
+import ./schedule { Place, Schedule }
 import ./stop
 
 // How long a stop waits for the pager to take the notices that are left.
@@ -18,10 +18,14 @@ pub type Backlog { windows: List<Window>, notices: List<Notice> }
 
 // Watches every link until it's canceled.
 pub fn run(config: Config, pager: Pager) -> List<Backlog> {
-  spacing = config.interval / config.sites.size
   tasks.map_index(
     config.sites.size,
-    at => watch_site(config.sites[at], config, spacing * at, pager),
+    at => watch_site(
+      config.sites[at],
+      config,
+      Place.new(at, config.sites.size, config.interval),
+      pager,
+    ),
   )
 }
 
@@ -32,7 +36,7 @@ pub fn last_try(backlogs: [Backlog], pager: Pager) -> List<Notice> {
 }
 
 // Probing never waits for the pager. The notices wait in the link's outbox, and go out in order.
-fn watch_site(site: Site, config: Config, offset: Duration, pager: Pager) -> Backlog {
+fn watch_site(site: Site, config: Config, place: Place, pager: Pager) -> Backlog {
   // The link's windows hold its notices, now and in the last try at a stop.
   claim before Pager.deliver(_, _, windows) { windows == site.windows }
   claim result.windows == site.windows
@@ -45,7 +49,7 @@ fn watch_site(site: Site, config: Config, offset: Duration, pager: Pager) -> Bac
           if not pager.deliver(notice, site.windows) { return unsent.push(notice) }
         }
       },
-      () => probe_until_stopped(site, config, offset, notice => {
+      () => probe_until_stopped(site, config, place, notice => {
         if not queue.try_put(outbox, notice) { panic("the outbox has no limit, and stays open") }
       }),
     )
@@ -77,7 +81,7 @@ fn flush(backlog: Backlog, pager: Pager) -> List<Notice> {
   []
 }
 
-fn probe_until_stopped(site: Site, config: Config, offset: Duration, raise: fn(take Notice)) {
+fn probe_until_stopped(site: Site, config: Config, place: Place, raise: fn(take Notice)) {
   // Nothing but a stop ends the watch of a link, and it waits just as long as its schedule says.
   claim stop.was_seen()
   claim before stop.sleep(time) {
@@ -113,7 +117,7 @@ fn probe_until_stopped(site: Site, config: Config, offset: Duration, raise: fn(t
 
   began = Clock.now()
   var link = Link.new(began)
-  var schedule = Schedule.new(config.interval, config.timeout, offset, began, Clock.monotonic())
+  var schedule = Schedule.new(config.interval, config.timeout, place, began, Clock.monotonic())
 
   while stop.sleep(schedule.pause(site.windows, Clock.now(), Clock.monotonic())) {
     invariant health.state_of.calls.size == health.ask.calls.size

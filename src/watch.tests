@@ -21,7 +21,7 @@ fn raised(answers: Str, windows: List<Window> = []) -> Text {
   start = Clock.now()
   var notices = List<Text>()
   _ = tasks.within(10s * answers.size - 1s, () => {
-    probe_until_stopped(site, config, 0s, notice => {
+    probe_until_stopped(site, config, Place.new(0, 1, 10s), notice => {
       notices.push("{(notice.at - start).seconds()} {notice.state.name} {notice.reason.name}")
     })
   })
