@@ -188,6 +188,19 @@ test "hung probes don't delay another link" {
   })
 }
 
+test "a watcher that has run for years still reports an outage" {
+  scene(() => {
+    write_config(["leeds"])
+    file = read_file("links.json") else panic("it was just written")
+    write_file("links.json", `{"probe": {"interval": "7d"},` + file[1..])
+    watcher = start_command("links.json")
+    wait(24h * 1000)
+    set_peer("leeds", :down)
+    wait(24h * 7)
+    expect watcher.exit_code() is none and told("leeds") == "up first_probe, down switched"
+  })
+}
+
 test "a bad config is reported, and nothing is probed" {
   scene(() => {
     expect run_command("links.json").exit_code == 2

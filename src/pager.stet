@@ -43,6 +43,9 @@ fn Pager.post(self, notice: Notice, timeout: Duration) -> web.SendResult {
       and request.timeout == timeout
   }
 
+  // It sends once, and at once, since the time limit was only right when it was called.
+  claim web.Client.send.calls.size <= 1
+  claim never uses tasks except [web.Client.send]
   claim last web.Client.send returned answer and identical(answer, result)
 
   call = web.Request {
@@ -89,8 +92,11 @@ pub fn Pager.deliver(self, notice: Notice, windows: [Window]) -> Bool {
   claim before Pager.post(_, _, limit) {
     last time_for_try(windows) returned some(time)
       and limit == time
-      and after stop.sleep(_) returned _ { time_for_try called }
+      and (after stop.sleep(_) returned _ { time_for_try called })
+      and after Pager.post(_, _, _) returned _ { time_for_try called }
   }
+
+  claim never uses tasks except [stop.sleep, stop.is_due, Pager.post]
 
   // It posts this notice alone, and never again once the pager has taken it.
   claim before Pager.post(_, posted, _) { posted == notice and not was_taken() }
