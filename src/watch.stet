@@ -18,15 +18,10 @@ pub type Backlog { windows: List<Window>, notices: List<Notice> }
 
 // Watches every link until it's canceled.
 pub fn run(config: Config, pager: Pager) -> List<Backlog> {
-  tasks.map_index(
-    config.sites.size,
-    at => watch_site(
-      config.sites[at],
-      config,
-      Place.new(at, config.sites.size, config.interval),
-      pager,
-    ),
-  )
+  tasks.map_index(config.sites.size, at => {
+    place = Place.new(at, config.sites.size, config.interval)
+    watch_site(config.sites[at], config, place, pager)
+  })
 }
 
 // Gives the pager a last chance at the backlogs, and returns the notices that it didn't accept.
