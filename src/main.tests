@@ -461,6 +461,21 @@ test "links that share a window aren't all probed in the moment that it ends" {
   })
 }
 
+// Each link is probed just after the end, and no four links within 5 ms. A link's own probes can't
+// make a crowd, since each waits for the last.
+fn expect_prompt_and_uncrowded(link_count: Int, length: Duration) {
+  scene(() => {
+    by_link = probes_around_window(link_count, length)
+    for times in by_link {
+      expect times.any(time => 0s <= time <= 5ms * link_count + 10ms)  // with its time in transit
+    }
+
+    for first in by_link.flat_map(times => times) {
+      expect by_link.count(times => times.any(time => first <= time < first + 5ms)) <= 3
+    }
+  })
+}
+
 type LinkCount = Int where 1 <= it <= 12
 type WindowMs = Int where 1000 <= it <= 21_000
 
@@ -468,15 +483,11 @@ test "whenever a window ends, probes never come in a crowd, and each link's come
   link_count: LinkCount,
   length: WindowMs,
 ) {
-  scene(() => {
-    by_link = probes_around_window(link_count, Duration.from_ms(length))
-    for times in by_link {
-      expect times.any(time => 0s <= time <= 5ms * link_count + 10ms)  // with its time in transit
-    }
+  expect_prompt_and_uncrowded(link_count, Duration.from_ms(length))
+}
 
-    all_times = by_link.flat_map(times => times).sorted()
-    for at in 3..all_times.size { expect all_times[at] - all_times[at - 3] >= 5ms }
-  })
+test "a window that ends just before a link's turn makes no crowd" {
+  expect_prompt_and_uncrowded(each(2, 12), 9998ms)
 }
 
 test "a window that ended before the start plays no part" {
