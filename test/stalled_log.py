@@ -9,7 +9,9 @@ import pty
 import re
 import resource
 import signal
+import socket
 import tempfile
+import termios
 import time
 
 
@@ -170,8 +172,82 @@ async def a_stop_with_a_hung_pager_finishes(is_read_late):
         assert lines()[-1].startswith("the pager may not know that leeds was down at "), lines()
 
 
+# Each of these returns a standard error that takes nothing. If it can be made to flow again, it
+# also returns a function that does so, and starts reading it.
+def stalled_pipe():
+    reader, pipe = full_pipe()
+    return pipe, lambda: read_lines(reader)
+
+
+def stalled_socket(ends):
+    reader, writer = (end.detach() for end in ends)
+    return fill(writer), lambda: read_lines(reader)
+
+
+def stalled_unix_socket():
+    return stalled_socket(socket.socketpair())
+
+
+def stalled_tcp_socket():
+    with socket.create_server(("127.0.0.1", 0)) as listener:
+        writer = socket.create_connection(listener.getsockname())
+        writer.setsockopt(socket.SOL_SOCKET, socket.SO_SNDBUF, 4096)
+        return stalled_socket([listener.accept()[0], writer])
+
+
+def paused_terminal():
+    screen, terminal = pty.openpty()
+    termios.tcflow(terminal, termios.TCOOFF)
+    return terminal, lambda: termios.tcflow(terminal, termios.TCOON) or read_lines(screen)
+
+
+def abandoned_pipe():
+    reader, pipe = os.pipe()
+    os.close(reader)
+    return pipe, None
+
+
+def full_disk():
+    return os.open("/dev/full", os.O_WRONLY), None
+
+
+# The long names make more log than any of these streams takes in one write.
+async def pages_and_stops_go_on(stream, flows_again):
+    scene, (stderr, resume) = Scene(), stream()
+    names = [f"{i}{'x' * 900}" for i in range(30)]
+    async with scene.watching(names, stderr):
+        for states in ["up"], ["up", "down"]:
+            scene.is_up = lambda *_: states[-1] == "up"
+            await until(f"{states} with a {stream.__name__}", 10, lambda: scene.told == dict.fromkeys(names, states))
+
+        lines = resume() if flows_again else None
+        assert await scene.stop(within=6.5 if resume and not flows_again else 3) == 0, stream.__name__
+
+    if flows_again:
+        await until(f"the lines of a {stream.__name__}", 3, lambda: len(lines()) > 2 * len(names))
+        first, *rest = lines()
+        assert first == f"links to watch: {len(names)}" and len(rest) == 2 * len(names), stream.__name__
+        for state, status, part in ("up", 200, rest[:len(names)]), ("down", 503, rest[len(names):]):
+            assert sorted(part) == sorted(f'"{name}" is {state}: "answered {status}"' for name in names), part[0]
+
+
+async def a_failure_to_start_still_exits_with_2(stream):
+    stderr, _resume = stream()
+    watcher = await asyncio.create_subprocess_exec(os.environ["PROGRAM"], "missing.json", stderr=stderr)
+    try:
+        assert await asyncio.wait_for(watcher.wait(), 8) == 2, stream.__name__
+    finally:
+        if watcher.returncode is None:
+            watcher.kill()
+
+
 async def main():
+    stalled = [stalled_pipe, stalled_unix_socket, stalled_tcp_socket, paused_terminal]
+    broken = [abandoned_pipe, full_disk]
     await asyncio.gather(
+        *(pages_and_stops_go_on(stream, flows_again=True) for stream in stalled),
+        *(pages_and_stops_go_on(stream, flows_again=False) for stream in stalled + broken),
+        *(a_failure_to_start_still_exits_with_2(stream) for stream in stalled + broken),
         a_paused_terminal_holds_up_no_page(),
         a_stop_with_a_hung_pager_finishes(is_read_late=False),
         a_stop_with_a_hung_pager_finishes(is_read_late=True),
