@@ -13,15 +13,22 @@ import settings
 import sockets
 import unix
 import ./config { Config }
+import ./error_stream { ErrorStream, StandardError }
 import ./health
+import ./log
 import ./open_files
 import ./pager { Notice }
 import ./watch
 
 // The claims on these functions cover the whole program, since there's no way round them.
-claim never uses network except [health.ask, pager.Pager.post]
+claim never uses network except [health.ask, pager.Pager.post, StandardError.write]
+claim never uses network except [health.ask, pager.Pager.post, network.io]
 claim never uses pager.Pager.post except [pager.Pager.deliver]
 claim never uses pager.Pager.deliver except [watch.watch_site, watch.flush]
+
+// The usual ways to standard error hold up every task until it's read.
+claim never uses Log except [run, StandardError.write]
+claim never uses Stderr except [StandardError.write]
 
 // Watches site links, and pages the team when one goes down or comes back.
 data Options {
@@ -35,6 +42,14 @@ fn load_config() -> Config {
 }
 
 fn main() -> u8 {
+  with ErrorStream = StandardError.open() { run_with_log() }
+}
+
+fn run_with_log() -> u8 {
+  with log.Unwritten = log.Writer.new(), Log = log.Queued {} { log.flush_during(run) }
+}
+
+fn run() -> u8 {
   _ = cli.read<Options>("linkwatch") catch e { return cli.report(e) }
   setup = load_config() catch e { return io.report(2, "linkwatch: {e}") }
   paging = pager.from_env() catch e { return io.report(2, "linkwatch: {e}") }
@@ -66,7 +81,7 @@ fn main() -> u8 {
 // Lists the notices, and returns the exit code.
 fn report_unsent(unsent: [Notice]) -> u8 {
   for notice in unsent {
-    Log.line("the pager may not know that {notice.link} was {notice.state.name} at {notice.at}")
+    log.keep("the pager may not know that {notice.link} was {notice.state.name} at {notice.at}")
   }
 
   if unsent.is_empty() { 0 } else { 1 }

@@ -96,7 +96,8 @@ pub fn Pager.deliver(self, notice: Notice, windows: [Window]) -> Bool {
       and after Pager.post(_, _, _) returned _ { time_for_try called }
   }
 
-  claim never uses tasks except [stop.sleep, stop.is_due, Pager.post]
+  // Log.line may wake the log's task, but it has no time limit, so its provider can't wait.
+  claim never uses tasks except [stop.sleep, stop.is_due, Pager.post, Log.line]
 
   // It posts this notice alone, and never again once the pager has taken it.
   claim before Pager.post(_, posted, _) { posted == notice and not was_taken() }

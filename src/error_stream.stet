@@ -1,0 +1,28 @@
+// Writes to standard error without waiting for its reader.
+import exec
+import net
+import unix
+
+pub port ErrorStream {
+  // Writes as many of the bytes as there's room for, which may be none. It's broken if the reader
+  // has gone or the disk is full, and that may pass.
+  offer(bytes: [u8]) -> took(Size) | broken
+    guarded claim if result is :took(count) { count <= bytes.size }
+}
+
+// Opening it takes a file. Without one to spare, the watcher can't start either, and only needs to
+// say so.
+pub type StandardError { conn: net.ConnId? }
+
+pub fn StandardError.open() -> StandardError {
+  StandardError { conn: if Exec.standard_stream(:error) is :ok(conn) { conn } else { none } }
+}
+
+pub StandardError is ErrorStream {
+  fn offer(self, bytes: [u8]) -> ErrorStream.offer { @write(bytes) }
+}
+
+pub fn StandardError.write(self, bytes: [u8]) -> ErrorStream.offer {
+  conn = @conn else return if Stderr.write(bytes) is :done { :took(bytes.size) } else { :broken }
+  if Net.write_some(conn, bytes) is :sent(count) { :took(count) } else { :broken }
+}
