@@ -3,8 +3,8 @@ import json
 import tasks
 import unix
 import server/scenarios {
-  Behavior, Checkpoint, PeerResponse, FakeResponse, HostProcess, checkpoint, move_clock,
-  set_peer_behavior, PeerRequest, Peers, peer_address, read_file, run_command, set_peer,
+  Behavior, Checkpoint, CommandResult, PeerResponse, FakeResponse, HostProcess, checkpoint,
+  move_clock, set_peer_behavior, PeerRequest, Peers, peer_address, read_file, run_command, set_peer,
   start_command, wait, write_file,
 }
 
@@ -87,10 +87,12 @@ fn start_watching(names: [Str], windows: [Text] = []) -> HostProcess {
   watcher
 }
 
-fn scene(story: fn()) {
+fn scene_of(program: concurrent fn() -> u8, story: fn()) {
   variables: [Str] = ["PAGER_URL={peer_address("pager")}", "PAGER_TOKEN=placeholder-token"]
-  scenarios.run(main, autostart: false, settings: variables, story)
+  scenarios.run(program, autostart: false, settings: variables, story)
 }
+
+fn scene(story: fn()) { scene_of(main, story) }
 
 // Takes a link down, up, down and so on, for one probe each.
 fn flap(name: Str, switches: Int) {
@@ -208,6 +210,27 @@ test "a bad config is reported, and nothing is probed" {
     run = run_command("links.json")
     expect run.exit_code == 2 and run.stderr == "linkwatch: two links are named leeds\n"
     expect Peers.probes.is_empty()
+  })
+}
+
+test "what's wrong is the last thing logged before an early exit" {
+  damping =
+    `"damping": {"penalty": 1000, "half_life": "15m", "suppress_above": 2500, "resume_below": 750}`
+  leeds = `{"name": "leeds", "url": "http://127.0.0.1:8081/health"}`
+  york = `{"name": "york", "url": "http://127.0.0.1:8081/a/../health"}`
+  at_hull = `{"start": "2027-03-01T01:00:00Z", "end": "2027-03-01T03:00:00Z", "links": ["hull"]}`
+  (file, links, windows, culprit) = each(
+    ("missing.json", "", "", "missing.json"),
+    ("links.json", "{leeds}, {leeds}", "", "leeds"),
+    ("links.json", york, "", "york"),
+    ("links.json", leeds, at_hull, "hull"),
+    ("links.json", leeds, "", "PAGER_URL"),
+  )
+
+  scenarios.run(run_with_log, autostart: false, () => {
+    write_file("links.json", "\{{damping}, \"links\": [{links}], \"windows\": [{windows}]}")
+    expect run_command(file) == CommandResult { exit_code: 2 }
+    expect ErrorStream.taken.utf8_lossy().lines().last() is some(line) and line.contains(culprit)
   })
 }
 
@@ -740,6 +763,129 @@ test "whatever fails, an outage that outlasts its window is the last thing that 
     expect Peers.notices.last() is some(last) and last.state == :down and last.at >= start + 15s
     expect Peers.notices.all(notice => notice.state == :down)
   })
+}
+
+// ## A stalled log
+
+// A scene's own standard error never stalls, so these tests run the program with this one.
+type Reader = reading | trickling | stalled | gone
+shared type FakeStream { reader: Reader = :reading, taken: List<u8> = [] }
+
+FakeStream is ErrorStream {
+  fn offer(edit self, bytes: [u8]) -> ErrorStream.offer {
+    room = match @reader {
+      :reading => bytes.size
+      :trickling => Random.below(3)
+      :stalled => 0
+      :gone => return :broken
+    }
+
+    part = bytes.first_items(room)
+    @taken.extend(part)
+    :took(part.size)
+  }
+}
+
+with ErrorStream = FakeStream {}
+
+// Returns the lines that standard error has taken, without their details.
+fn logged() -> List<Text> {
+  ErrorStream.taken.utf8_lossy()
+    .lines()
+    .map(line => copy line.cut_text(": \"").0.cut_text(" at ").0)
+}
+
+type Readers = List<Reader> where 1 <= it.size <= 8
+
+test "whatever standard error does, links are paged on time, and its lines come out in the end" (
+  readers: Readers,
+) {
+  scene_of(run_with_log, () => {
+    names: [Str] = ["leeds", "york"]
+    write_config(names, half_life: 1s)  // so that they're never suppressed
+    var lines: List<Text> = ["links to watch: 2"]
+    for round, reader in readers {
+      ErrorStream.reader = reader
+      is_up = round % 2 == 0
+      for name in names {
+        set_peer(name, if is_up { :ok } else { :status(503) })
+      }
+
+      if round == 0 { _ = start_command("links.json") }
+
+      wait(5.5s)
+      expect Peers.notices.size == 2 * (round + 1)
+      wait(4s)
+      lines.append(names.map(name => "\"{name}\" is {if is_up { "up" } else { "down" }}"))
+      if reader is :reading | :trickling { expect logged() == lines }
+      wait(if round == 0 { 400ms } else { 500ms })
+    }
+  })
+}
+
+type ExitMs = Int where 0 <= it <= 4900
+
+test "a stalled log adds 5 s to a stop at most, and gets the last lines if it flows by then" (
+  has_unsent: Bool,
+  flows_after: ExitMs?,
+  signal: StopSignal,
+  is_signaled_again: Bool,
+) {
+  scene_of(run_with_log, () => {
+    ErrorStream.reader = :stalled
+    if has_unsent { set_peer("pager", :stall) }
+    watcher = start_watching(["leeds"])
+    watcher.signal(signal.kind)
+    if has_unsent { wait(5s) }
+
+    wait(Duration.from_ms(flows_after else 4900))
+    if is_signaled_again { watcher.signal(signal.kind) }
+    if flows_after is not none { ErrorStream.reader = :reading }
+    expect watcher.wait_for_exit(200ms) == if has_unsent { 1 } else { 0 }
+
+    var lines: List<Text> = ["links to watch: 1", `"leeds" is up`]
+    if has_unsent { lines.push("the pager may not know that leeds was up") }
+    expect logged() == if flows_after is none { [] } else { lines }
+  })
+}
+
+test "a reader that has gone adds nothing to a stop" {
+  scene_of(run_with_log, () => {
+    ErrorStream.reader = :gone
+    watcher = start_watching(["leeds"])
+    watcher.signal(:term)
+    expect watcher.wait_for_exit(100ms) == 0
+  })
+}
+
+test "the reason for not starting waits for a stalled log too" {
+  scene_of(run_with_log, () => {
+    ErrorStream.reader = :stalled
+    write_config(["leeds", "leeds"])
+    watcher = start_command("links.json")
+    wait(4s)
+    ErrorStream.reader = :reading
+    expect watcher.wait_for_exit(100ms) == 2
+    expect logged() == ["linkwatch: two links are named leeds"]
+  })
+}
+
+test "10,000 lines wait, the rest are counted, and the list of unsent notices follows them" {
+  ErrorStream.reader = :stalled
+  with log.Unwritten = log.Writer.new(), Log = log.Queued {} {
+    tasks.each_index(3, _ => {
+      for _ in 0..3335 { Log.line("a line") }
+    })
+
+    notice = Notice.new("leeds", :down, :switched, Clock.now())
+    expect report_unsent([notice, notice]) == 1
+    ErrorStream.reader = :reading
+    expect log.Unwritten.flush() == :caught_up
+  }
+
+  listed = "the pager may not know that leeds was down"
+  expect logged()[..10_000].all(line => line == "a line")
+  expect logged()[10_000..] == ["log lines dropped: 5", listed, listed]
 }
 
 // ## The whole program against a model
