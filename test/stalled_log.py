@@ -3,6 +3,7 @@
 import asyncio
 import collections
 import contextlib
+import ctypes
 import json
 import os
 import pty
@@ -201,6 +202,25 @@ def paused_terminal():
     return terminal, lambda: termios.tcflow(terminal, termios.TCOON) or read_lines(screen)
 
 
+# This fills up in the middle of a line, as when an ssh session hangs.
+def unread_terminal():
+    screen, terminal = pty.openpty()
+    return terminal, lambda: read_lines(screen)
+
+
+# As after su, the watcher may write to this one, but may not open it again.
+def unread_foreign_terminal():
+    terminal, resume = unread_terminal()
+    os.fchmod(terminal, 0)
+    return terminal, resume
+
+
+# Makes a file's mode bind the watcher, even if the tests run as root.
+def obey_file_modes():
+    capbset_drop, dac_override = 24, 1
+    ctypes.CDLL(None).prctl(capbset_drop, dac_override, 0, 0, 0)
+
+
 def abandoned_pipe():
     reader, pipe = os.pipe()
     os.close(reader)
@@ -211,11 +231,11 @@ def full_disk():
     return os.open("/dev/full", os.O_WRONLY), None
 
 
-# The long names make more log than any of these streams takes in one write.
+# The long names make enough log to fill a terminal.
 async def pages_and_stops_go_on(stream, flows_again):
     scene, (stderr, resume) = Scene(), stream()
     names = [f"{i}{'x' * 900}" for i in range(30)]
-    async with scene.watching(names, stderr):
+    async with scene.watching(names, stderr, preexec_fn=obey_file_modes):
         for states in ["up"], ["up", "down"]:
             scene.is_up = lambda *_: states[-1] == "up"
             await until(f"{states} with a {stream.__name__}", 10, lambda: scene.told == dict.fromkeys(names, states))
@@ -242,7 +262,8 @@ async def a_failure_to_start_still_exits_with_2(stream):
 
 
 async def main():
-    stalled = [stalled_pipe, stalled_unix_socket, stalled_tcp_socket, paused_terminal]
+    stalled = [stalled_pipe, stalled_unix_socket, stalled_tcp_socket]
+    stalled += [paused_terminal, unread_terminal, unread_foreign_terminal]
     broken = [abandoned_pipe, full_disk]
     await asyncio.gather(
         *(pages_and_stops_go_on(stream, flows_again=True) for stream in stalled),
