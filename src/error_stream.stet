@@ -12,10 +12,13 @@ pub port ErrorStream {
 
 // Opening it takes a file. Without one to spare, the watcher can't start either, and only needs to
 // say so.
-pub type StandardError { conn: net.ConnId? }
+pub type StandardError { conn: net.ConnId?, is_terminal: Bool }
 
 pub fn StandardError.open() -> StandardError {
-  StandardError { conn: if Exec.standard_stream(:error) is :ok(conn) { conn } else { none } }
+  StandardError {
+    conn: if Exec.standard_stream(:error) is :ok(conn) { conn } else { none },
+    is_terminal: Terminal.is_terminal(:error),
+  }
 }
 
 pub StandardError is ErrorStream {
@@ -24,5 +27,10 @@ pub StandardError is ErrorStream {
 
 pub fn StandardError.write(self, bytes: [u8]) -> ErrorStream.offer {
   conn = @conn else return if Stderr.write(bytes) is :done { :took(bytes.size) } else { :broken }
-  if Net.write_some(conn, bytes) is :sent(count) { :took(count) } else { :broken }
+  piece = if @is_terminal { terminal_piece(bytes) } else { bytes }
+  if Net.write_some(conn, piece) is :sent(count) { :took(count) } else { :broken }
 }
+
+// If a terminal can't be opened again, as after su, a write is only known to have some room, and
+// waits for the rest. Linux gives room in blocks of 256 bytes, and asks again for a line's end.
+fn terminal_piece(bytes: [u8]) -> [u8] { bytes.first_items(bytes.find_or_end('\n').clamp(1, 128)) }
