@@ -15,6 +15,8 @@ pub port ErrorStream {
 pub type StandardError { conn: net.ConnId?, is_terminal: Bool }
 
 pub fn StandardError.open() -> StandardError {
+  claim before Exec.standard_stream(stream) { stream == :error }
+
   StandardError {
     conn: if Exec.standard_stream(:error) is :ok(conn) { conn } else { none },
     is_terminal: Terminal.is_terminal(:error),
@@ -26,6 +28,11 @@ pub StandardError is ErrorStream {
 }
 
 pub fn StandardError.write(self, bytes: [u8]) -> ErrorStream.offer {
+  // This is the one use of the network that's neither a probe nor a post.
+  claim never uses network except [Net.write_some]
+  claim before Net.write_some(_, piece) { bytes.starts_with(piece) }
+  claim if result is :took(count) { count <= bytes.size }
+
   conn = @conn else return if Stderr.write(bytes) is :done { :took(bytes.size) } else { :broken }
   piece = if @is_terminal { terminal_piece(bytes) } else { bytes }
   if Net.write_some(conn, piece) is :sent(count) { :took(count) } else { :broken }

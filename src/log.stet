@@ -36,8 +36,20 @@ fn Writer.keep(edit self, line: Str) {
   if @flush() is not :caught_up { line_is_waiting.wake_all() }
 }
 
+spec fn taken() -> Int {
+  ErrorStream.offer.calls.sum(call => if call.result is some(:took(count)) { count } else { 0 })
+}
+
 fn Writer.flush(edit self) -> Flow {
+  // What's offered is what's owed next, after all that standard error has taken.
+  claim before ErrorStream.offer(bytes) { (old @lines).owed()[taken()..].starts_with(bytes) }
+  claim @lines.owed() == (old @lines).owed()[taken()..]
+  claim (result == :caught_up) == @lines.owed().is_empty()
+
   while @lines.next() is some(bytes) {
+    invariant 0 <= taken() <= (old @lines).owed().size
+    invariant @lines.owed() == (old @lines).owed()[taken()..]
+
     :took(count) = ErrorStream.offer(bytes) else return :broken
     if count == 0 { return :stalled }
     @lines.advance(count)
