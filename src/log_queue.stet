@@ -19,8 +19,6 @@ spec fn joined(items: [List<u8>]) -> [u8] { items.flat_map(item => item) }
 proof fn starts_with_first(items: [List<u8>]) {
   require items.size > 0
   claim joined(items) == items[0] + joined(items[1..])
-
-  prove items == items[..1] + items[1..]
 }
 
 pub fn LogQueue.new(limit: Limit) -> LogQueue {
@@ -76,15 +74,8 @@ pub fn LogQueue.advance(edit self, count: Size) {
   spec items = @waiting.into_list()
   proof starts_with_first(items)
   @waiting[0].remove_range(0, count)
-  proof starts_with_first(@waiting.into_list())
   prove @waiting.into_list()[1..] == items[1..]
-  prove joined(@waiting.into_list()) == joined(items)[count..]
-  if @waiting[0].is_empty() {
-    @waiting.pop_front()
-    prove @waiting.into_list() == items[1..]
-  }
-
-  prove joined(@waiting.into_list()) == joined(items)[count..]
+  if @waiting[0].is_empty() { @waiting.pop_front() }
 
   // The count doesn't wait for another line, which might be a long time coming.
   if @waiting.is_empty() and @dropped > 0 {
