@@ -1,15 +1,7 @@
 # Notes
 
 ## Open questions
-The spec is silent on these. Each has the answer that the program gives today.
-
-- **Is an outage reported again when a window ends, if it was reported before the window?** Yes. The spec says that a link still down must be reported, and the team may think that the work mended it.
-- **What is sent at startup?** Each link's first state, even if it's up. Nothing is saved between runs, so otherwise a link that recovered during a restart would stay down at the pager for good.
-- **Is the switch that takes a penalty over the threshold sent?** No, so the last notice may say "up" while a suppressed link is down. The penalty has no ceiling, so the worse a link flaps, the longer that lasts.
-- **What happens to a notice that's still being retried when a window begins?** It's held until the window ends. Suppression holds nothing back that was raised before it began.
-- **May the log drop lines, so that it can't stall the watch?** Today it drops none. If standard error is a pipe that nobody reads, every probe and notice waits once it's full, which breaks rules 1 and 4. The alternative is to queue lines and drop the excess. That needs an exception to the claim that only probes and posts use the network, and wouldn't cover Stet's own warnings.
-- **Is a link down if the fault is at this end?** Yes, unless it's a lack of sockets. So a dead name server pages for every link that has a name, and missing root certificates for every https link. The alternative is to keep each link's state, which would hide real outages meanwhile.
-- **What if a link's next window begins before the probe after the last one has finished?** The two count as one, so a link that hangs through a gap of a few seconds is only reported if it's still down after the second. The alternative is to page during the second.
+There are none.
 
 ## Rules that must always hold
 1. If a link is still down when its maintenance window ends, we're told, even if it's suppressed.
@@ -18,18 +10,28 @@ The spec is silent on these. Each has the answer that the program gives today.
 4. Unless a link is suppressed or in a window, the last thing we were told about it is what its last probe found.
 5. A failing pager doesn't lose, repeat or reorder a link's notices. If the watcher stops with one unsent, it says so.
 6. A hung probe never delays another link, or a stop. Stopping never makes a link look down.
+7. Whatever happens to standard error, every link is probed and paged on time, and a stop finishes.
+8. While standard error is being read, each log line is either written once, in order, or counted as dropped.
 
 ## Other rules
 - One probe decides a link's state. Its first state isn't a switch, and earns no penalty.
+- Each link's first state is sent at startup, even if it's up, since nothing is saved between runs.
+- A fault at this end counts as down, except a lack of sockets. So a dead name server pages for every link that has a name, and missing root certificates for every https link.
+- The switch that begins suppression isn't sent, so the last notice may say "up" while a suppressed link is down. The penalty has no ceiling, so the worse a link flaps, the longer that lasts.
 - The links' probes are spread evenly across the interval, so the last link's first probe is almost one interval after the start.
 - Links are probed during their windows too, and once more as each window ends. Those probes are 5 ms apart, in the file's order, or closer if that would take over an interval. So the 200th link's is 1 s after the end, and an outage that's over by then isn't reported. A probe that might still be hanging at a window's end is put off until then.
 - A window includes its start, and not its end. Windows that touch or overlap count as one.
+- Two windows also count as one if no probe fits between them. So a link that hangs through a gap of a few seconds is only reported if it's still down after the second.
+- An outage is reported again when its window ends, even if it was reported before the window.
 - A probe that begins or finishes in a window is in it. A switch that the first probe after a window finds earns no penalty.
 - Penalties go on decaying during a window. Setting the date doesn't change them, and a restart forgets them.
 - If a link's state changed during a window and it isn't suppressed, the new state is sent when the window ends, even if it's up.
 - A notice is retried for as long as the watcher runs, whatever the pager answers, and the link's later notices wait behind it in memory. Each try has 10 s, or until the link's next window begins if that's sooner. The delay doubles from 1 s to 1 minute, less some jitter, and a Retry-After is obeyed up to 10 minutes, except by the last try at a stop.
+- A notice that's being retried when a window begins is held until the window ends. Suppression holds nothing back that was raised before it began.
 - A post that leaves just before a window may arrive just after it has begun.
-- A further signal doesn't cut short the last try at a stop. SIGKILL and SIGQUIT end the watcher at once, with nothing listed, and so does a second Ctrl-C that comes while probes are still being dropped.
+- A further signal doesn't cut short the last try at a stop, or the wait for a stalled log. SIGKILL and SIGQUIT end the watcher at once, with nothing listed and any waiting log lines lost, and so does a second Ctrl-C that comes while probes are still being dropped.
 - A notice that's held by a window isn't sent at a stop, and is listed as unsent.
+- If the log's reader has gone or its disk is full, lines wait and are dropped as in a stall, and come out if that's mended. An exit doesn't wait for it. A line that a full disk cut short is written again whole, straight after the part that fitted.
+- The reason for not starting also waits 5 s at most for a stalled log.
 - If this machine has no socket for a probe, that's logged and the link keeps its state. The watcher doesn't start unless it may open 64 files, and enough for each link to have a probe and a post hanging. Each of those takes one file if its host is a numeric address, and five if it's a name.
 - The config is refused if it has an unknown field, no links, two links with one name, a `url` that can't be sent (as with `..` in its path), or a window that names no link or an unknown one. Its numbers and times must be above 0, and `resume_below` must be under `suppress_above`.

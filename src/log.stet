@@ -12,6 +12,7 @@ const max_waiting = 10_000
 // How long an exit waits for standard error to take the lines that are left.
 const last_call = 5s
 
+// How often waiting lines are offered again. A stream that's broken can't say when it's mended.
 const retry_delay = 10ms
 const line_is_waiting = tasks.Notify.new()
 

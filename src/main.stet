@@ -26,7 +26,7 @@ claim never uses network except [health.ask, pager.Pager.post, network.io]
 claim never uses pager.Pager.post except [pager.Pager.deliver]
 claim never uses pager.Pager.deliver except [watch.watch_site, watch.flush]
 
-// The usual ways to standard error hold up every task until it's read.
+// Outside `run` there's no queue, so these would hold up every task until standard error is read.
 claim never uses Log except [run, StandardError.write]
 claim never uses Stderr except [StandardError.write]
 
@@ -45,6 +45,7 @@ fn main() -> u8 {
   with ErrorStream = StandardError.open() { run_with_log() }
 }
 
+// A scene's standard error can't stall, so some tests begin here, with a fake one.
 fn run_with_log() -> u8 {
   with log.Unwritten = log.Writer.new(), Log = log.Queued {} { log.flush_during(run) }
 }
