@@ -1,17 +1,20 @@
 # Notes
 
 ## Open questions
-There are none.
+- Should a reload count the open files of removed links? The ticket says to check the file as at startup. But a removed link that has unsent notices may still have a post hanging, which could take the socket that a healthy link's probe needs (rule 6). So each one counts for one post, and close to the limit, while the pager is failing, a reload can refuse a file that a restart would accept.
 
 ## Rules that must always hold
 1. If a link is still down when its maintenance window ends, we're told, even if it's suppressed.
-2. During its maintenance window, a link sends us nothing and earns no penalty.
-3. A flapping link goes quiet once its penalty is above the upper threshold, and stays quiet until it's below the lower one.
+2. During its maintenance window, a link sends us nothing and earns no penalty. The one exception is a post that was under way when a reload added or moved the window, which may finish.
+3. A flapping link goes quiet once its penalty is above the upper threshold, and stays quiet until it's below the lower one. After a reload, a new upper threshold waits for the link's next switch that earns a penalty, and a new lower one for its next probe.
 4. Unless a link is suppressed or in a window, the last thing we were told about it is what its last probe found.
 5. A failing pager doesn't lose, repeat or reorder a link's notices. If the watcher stops with one unsent, it says so.
 6. A hung probe never delays another link, or a stop. Stopping never makes a link look down.
 7. Whatever happens to standard error, every link is probed and paged on time, and a stop finishes.
 8. While standard error is being read, each log line is either written once, in order, or counted as dropped.
+9. Reloading a refused or unchanged file, however often, changes nothing that we're told and delays no probe.
+10. No reload loses, repeats or reorders a link's notices.
+11. A link that's still down when a reload ends its window is reported, even if it's suppressed.
 
 ## Other rules
 - One probe decides a link's state. Its first state isn't a switch, and earns no penalty.
@@ -35,3 +38,11 @@ There are none.
 - The reason for not starting also waits 5 s at most for a stalled log.
 - If this machine has no socket for a probe, that's logged and the link keeps its state. The watcher doesn't start unless it may open 64 files, and enough for each link to have a probe and a post hanging. Each of those takes one file if its host is a numeric address, and five if it's a name.
 - The config is refused if it has an unknown field, no links, two links with one name, a `url` that can't be sent (as with `..` in its path), or a window that names no link or an unknown one. Its numbers and times must be above 0, and `resume_below` must be under `suppress_above`.
+- A reload takes effect all at once, when its file has been read and checked. A signal that comes during startup is acted on once the watch has begun. A read that hangs, as on a dead mount, holds up later reloads, but not the watch or a stop.
+- A link that a reload keeps has the same state, last notice, penalty, suppression and unsent notices, even with a new url. A probe that's under way keeps its url and timeout, and is judged by the new damping numbers.
+- A kept link keeps its turns, unless the interval changes. Then its next turn is where its place in the new file would put it at startup. The added links are spread across one interval among themselves, so the first of them is probed at once. Probes at a window's end go in the new file's order.
+- Removing a link drops any probe that's under way, and sends nothing. Its unsent notices are held by the windows that it had, including those yet to begin. If its name comes back, it's a new link whose notices queue behind those, and the new file's windows hold them all.
+- The old file's windows count up to a reload, and the new file's from then on. So a window that no longer covers a link ends at the reload, one that's extended has no end at its old time, and adding or deleting one that's over changes nothing.
+- If a reload ends a window while a probe is under way, the probe for that end waits for it, which takes one timeout at most.
+- A reload doesn't cut short the delay before a notice's next try. As at any window's end, a notice that was only being held goes within 1 s.
+- A penalty decays by the old half-life up to a reload, and by the new one afterward. Points that were earned aren't rescaled.
