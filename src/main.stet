@@ -1,4 +1,4 @@
-// linkwatch CONFIG
+// linkwatch [--check] CONFIG
 //
 // Watches the links to branch sites, and pages the team when one goes down or comes back.
 // PAGER_URL says where the paging service is, and PAGER_TOKEN is its token.
@@ -33,12 +33,13 @@ claim never uses Stderr except [StandardError.write]
 // Watches site links, and pages the team when one goes down or comes back.
 data Options {
   config: cli.File,  // a JSON file of links, damping numbers and maintenance windows
+  check: Bool,       // only say whether the file is good
 }
 
 Options is cli.Cli { config as "CONFIG" }
 
-fn load_config() -> Config {
-  settings.load(() => settings.read_json<config.File>(cli.given<Options>().config.path())).check()
+fn read_config() -> config.File {
+  settings.load(() => settings.read_json<config.File>(cli.given<Options>().config.path()))
 }
 
 fn main() -> u8 {
@@ -51,8 +52,14 @@ fn run_with_log() -> u8 {
 }
 
 fn run() -> u8 {
-  _ = cli.read<Options>("linkwatch") catch e { return cli.report(e) }
-  setup = load_config() catch e { return io.report(2, "linkwatch: {e}") }
+  options = cli.read<Options>("linkwatch") catch e { return cli.report(e) }
+  file = read_config() catch e { return io.report(2, "linkwatch: {e}") }
+  setup = file.check() catch e { return io.report(2, "linkwatch: {e}") }
+  if options.check {
+    Console.print("ok: links {file.links.size}, windows {file.windows.size}")
+    return 0
+  }
+
   paging = pager.from_env() catch e { return io.report(2, "linkwatch: {e}") }
 
   // With too few, hung probes would take every socket, and the other links would go unwatched.

@@ -261,6 +261,70 @@ test "it doesn't start without the pager's address and token" {
   })
 }
 
+// ## Checking a file
+
+const two_links = """
+  \{
+    "probe": \{"interval": "10s", "timeout": "3s"},
+    "damping": \{"penalty": 1000, "half_life": "15m", "suppress_above": 2500, "resume_below": 750},
+    "links": [
+      \{"name": "leeds", "url": "http://127.0.0.1:8081/health"},
+      \{"name": "york", "url": "http://127.0.0.1:8082/health"}
+    ],
+    "windows": [\{"start": "2027-03-01T01:00:00Z", "end": "2027-03-01T03:00:00Z", "links": ["york"]}]
+  }
+  """
+
+test "--check counts a good file's entries, with no pager, and contacts nothing" {
+  one_link = """
+    \{
+      "damping": \{"penalty": 1000, "half_life": "15m", "suppress_above": 2500, "resume_below": 750},
+      "links": [\{"name": "leeds", "url": "https://leeds.invalid/health"}]
+    }
+    """
+  more_windows = """
+    "2027-03-01T03:00:00Z"},
+    \{"start": "2027-03-01T02:00:00Z", "end": "2027-03-01T04:00:00Z", "links": ["leeds", "york"]},
+    \{"start": "2020-01-01T00:00:00Z", "end": "2020-01-01T01:00:00Z"}
+    """
+  three_windows = two_links.replace(`"2027-03-01T03:00:00Z", "links": ["york"]}`, more_windows)
+
+  scenarios.run(main, autostart: false, () => {
+    since = checkpoint()
+    expect check(two_links) == CommandResult { stdout: "ok: links 2, windows 1\n" }
+    expect check(one_link) == CommandResult { stdout: "ok: links 1, windows 0\n" }
+    expect check(three_windows) == CommandResult { stdout: "ok: links 2, windows 3\n" }
+    expect since.outgoing_calls("GET").is_empty() and since.outgoing_calls("POST").is_empty()
+  })
+}
+
+fn check(file: Str) -> CommandResult {
+  write_file("links.json", file)
+  run_command("--check links.json")
+}
+
+test "--check refuses a bad file just as startup does" {
+  (part, mistake, culprit) = each(
+    (`["york"]`, `["bath"]`, "bath"),
+    ("}]\n}", "}", "ends too soon"),
+    ("15m", "0s", "half_life"),
+    ("8082/health", "8082/a/../health", "york"),
+  )
+
+  scenarios.run(main, autostart: false, () => {
+    run = check(two_links.replace(part, mistake))
+    expect run.exit_code == 2 and run.stdout == "" and run.stderr.contains(culprit)
+    expect run == run_command("links.json")
+  })
+}
+
+test "--check names a file that's missing" {
+  scenarios.run(main, autostart: false, () => {
+    run = run_command("--check missing.json")
+    expect run.exit_code == 2 and run.stdout == "" and run.stderr.contains("missing.json")
+  })
+}
+
 // ## Paging
 
 test "a flapping link goes quiet, and its state is sent when that lifts, while another is heard" {
