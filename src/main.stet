@@ -16,15 +16,17 @@ import ./config { Config }
 import ./error_stream { ErrorStream, StandardError }
 import ./health
 import ./log
+import ./notice { Notice }
 import ./open_files
-import ./pager { Notice }
+import ./outbox { Mailroom, Outboxes }
+import ./pager
 import ./watch
 
 // The claims on these functions cover the whole program, since there's no way round them.
 claim never uses network except [health.ask, pager.Pager.post, StandardError.write]
 claim never uses network except [health.ask, pager.Pager.post, network.io]
 claim never uses pager.Pager.post except [pager.Pager.deliver]
-claim never uses pager.Pager.deliver except [watch.watch_site, watch.flush]
+claim never uses pager.Pager.deliver except [watch.send_from, watch.flush]
 
 // Outside `run` there's no queue, so these would hold up every task until standard error is read.
 claim never uses Log except [run, StandardError.write]
@@ -75,11 +77,11 @@ fn run() -> u8 {
 
   (exit_code, _) = sockets.until_signal([:int, :term, :hup], watch.last_call * 2, () => {
     // The client would log each probe that fails, where the watch logs only the changes.
-    with Http = client.new_pool(quiet: true) {
-      backlogs = watch.run(setup, paging)
+    with Http = client.new_pool(quiet: true), Outboxes = Mailroom.new(setup.sites) {
+      watch.run(setup, paging)
 
       // Another Ctrl-C would kill the program before it had said what's unsent.
-      sockets.ignore_signals([:int], () => report_unsent(watch.last_try(backlogs, paging)))
+      sockets.ignore_signals([:int], () => report_unsent(watch.last_try(paging)))
     }
   })
 

@@ -15,8 +15,8 @@ with scenarios
 // Each site is healthy until a test calls `set_peer`. `notices` has what the pager has accepted.
 shared type Services {
   probes: Map<Text, Int> = Map(),
-  notices: List<pager.Notice> = [],
-  latest: Map<Text, (pager.Notice, MonotonicTime)> = Map(),  // by link, with when it was accepted
+  notices: List<Notice> = [],
+  latest: Map<Text, (Notice, MonotonicTime)> = Map(),  // by link, with when it was accepted
 }
 
 Services is Peers {
@@ -29,7 +29,7 @@ Services is Peers {
 
     expect request.route == ["POST", "notices"]
     expect request.header("authorization") == "Bearer placeholder-token"
-    notice = json.try_decode<pager.Notice>(request.body) else panic("the body is a notice")
+    notice = json.try_decode<Notice>(request.body) else panic("the body is a notice")
     expect request.header("idempotency-key") == notice.id
 
     // Like the real pager, this acts once on each key.

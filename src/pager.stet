@@ -1,10 +1,10 @@
 // The paging service. README.md describes its API.
 import backoff
-import json { Json }
-import uuid
+import json
 import web
-import ./link { Reason, State }
-import ./maintenance { Window }
+import ./maintenance
+import ./notice { Notice }
+import ./outbox { Outboxes }
 import ./stop
 
 const attempt_timeout = 10s
@@ -23,15 +23,6 @@ pub fn from_env() -> Pager {
 
 pub fn Pager.address(self) -> Text {
   @api.site.address_of("/notices") else panic("/notices is a valid path")
-}
-
-pub data Notice { id: Text, link: Text, state: State, reason: Reason, at: Moment }
-pub Notice is Json
-
-pub fn Notice.new(link: Str, state: State, reason: Reason, at: Moment) -> Notice {
-  claim result == Notice { id: result.id, link, state, reason, at }
-
-  Notice { id: "{uuid.v4(Random.bytes(16))}", link, state, reason, at }
 }
 
 // Every attempt has the same key, so the pager can drop a repeat if its reply was lost.
@@ -67,14 +58,16 @@ fn is_accepted(answer: web.SendResult) -> Bool {
 
 // Returns how long a try that begins now may take, or none during a window. It has to be over when
 // the next window begins, or one that was slow to connect would send its notice in that window.
-fn time_for_try(windows: [Window]) -> Duration? {
-  claim last Clock.now returned now and match result {
-    none => any window in windows { window.start <= now < window.end }
-    some(time) => time > 0s
-      and every window in windows { window.end <= now or time <= window.start - now }
-  }
+fn time_for_try(link: Str) -> Duration? {
+  claim last Outboxes.windows(link) returned windows
+    and last Clock.now returned now
+    and match result {
+      none => any window in windows { window.start <= now < window.end }
+      some(time) => time > 0s
+        and every window in windows { window.end <= now or time <= window.start - now }
+    }
 
-  time = maintenance.time_clear(windows, Clock.now(), attempt_timeout)
+  time = maintenance.time_clear(Outboxes.windows(link), Clock.now(), attempt_timeout)
   if time > 0s { time } else { none }
 }
 
@@ -87,10 +80,10 @@ spec fn was_taken() -> Bool {
 // Posts the notice until the pager accepts it, and returns false if it's canceled first. Even a 4xx
 // is retried, since a wrong token or route may be mended at the pager, and an outage mustn't be
 // lost.
-pub fn Pager.deliver(self, notice: Notice, windows: [Window]) -> Bool {
+pub fn Pager.deliver(self, notice: Notice) -> Bool {
   // Not even a retry is sent during a window, and no wait comes between the check and the post.
   claim before Pager.post(_, _, limit) {
-    last time_for_try(windows) returned some(time)
+    last time_for_try(notice.link) returned some(time)
       and limit == time
       and (after stop.sleep(_) returned _ { time_for_try called })
       and after Pager.post(_, _, _) returned _ { time_for_try called }
@@ -109,7 +102,7 @@ pub fn Pager.deliver(self, notice: Notice, windows: [Window]) -> Bool {
 
   var failures = 0
   loop {
-    timeout = time_for_try(windows) else {
+    timeout = time_for_try(notice.link) else {
       if not stop.sleep(1s) { return false }
       continue
     }

@@ -1,11 +1,20 @@
 import tasks
 import web { FakeHttp }
+import ./config { Site }
+import ./maintenance { Window }
+import ./outbox { Mailroom }
 
 with Http = FakeHttp {}
 
+fn holding(windows: [Window]) -> Mailroom {
+  Mailroom.new([Site { name: "leeds", health_url: "http://leeds.example/health", windows }])
+}
+
 fn deliver_outage(windows: [Window] = []) -> Bool {
   pager = Pager { api: web.Client { site: web.site("https://pager.example") } }
-  pager.deliver(Notice.new("leeds", :down, :switched, Clock.now()), windows)
+  with Outboxes = holding(windows) {
+    pager.deliver(Notice.new("leeds", :down, :switched, Clock.now()))
+  }
 }
 
 test "a notice is retried with the same key and body, whatever the pager answers" {
@@ -53,6 +62,8 @@ test "a notice is held from the first moment of a window until its end" {
 
 test "a try has 10 s, or only the time until a window" {
   start = Clock.now() + 4s
-  expect time_for_try([]) == 10s
-  expect time_for_try([Window { start, end: start + 1m }]) is some(time) and 3.9s < time <= 4s
+  with Outboxes = holding([]) { expect time_for_try("leeds") == 10s }
+  with Outboxes = holding([Window { start, end: start + 1m }]) {
+    expect time_for_try("leeds") is some(time) and 3.9s < time <= 4s
+  }
 }

@@ -1,76 +1,60 @@
-// Runs a task for each link. They share nothing, so none can hold up another.
-import queue
-import system
+// Runs a task to probe each link, and another while it has notices. None can hold up another.
 import tasks
 import ./config { Config, Site }
 import ./health
 import ./link { Link, Probe }
-import ./maintenance { Window }
-import ./pager { Notice, Pager }
+import ./notice { Notice }
+import ./outbox { Outboxes }
+import ./pager { Pager }
+import ./pool
 import ./schedule { Place, Schedule }
 import ./stop
 
 // How long a stop waits for the pager to take the notices that are left.
 pub const last_call = 5s
 
-// A link's notices that the pager hadn't accepted when its watch ended, in order.
-pub type Backlog { windows: List<Window>, notices: List<Notice> }
-
-// Watches every link until it's canceled.
-pub fn run(config: Config, pager: Pager) -> List<Backlog> {
-  tasks.map_index(config.sites.size, at => {
-    place = Place.new(at, config.sites.size, config.interval)
-    watch_site(config.sites[at], config, place, pager)
-  })
+// Watches every link until it's canceled. Probing never waits for the pager. The notices wait in
+// the link's outbox, and go out in order.
+pub fn run(config: Config, pager: Pager) {
+  _ = tasks.all(
+    () => pool.run(
+      outbox.needs_sender,
+      () => Outboxes.next_to_start(),
+      first => send_from(first, pager),
+    ),
+    () => tasks.each_index(config.sites.size, at => {
+      place = Place.new(at, config.sites.size, config.interval)
+      probe_until_stopped(config.sites[at], config, place, notice => Outboxes.add(notice))
+    }),
+  )
 }
 
-// Gives the pager a last chance at the backlogs, and returns the notices that it didn't accept.
-pub fn last_try(backlogs: [Backlog], pager: Pager) -> List<Notice> {
+// Gives the pager a last chance at the outboxes, and returns the notices that it didn't accept.
+pub fn last_try(pager: Pager) -> List<Notice> {
+  backlogs = Outboxes.backlogs()
   unsent = tasks.uncanceled(last_call, () => tasks.map(backlogs, backlog => flush(backlog, pager)))
   unsent.flat_map(notices => notices)
 }
 
-// Probing never waits for the pager. The notices wait in the link's outbox, and go out in order.
-fn watch_site(site: Site, config: Config, place: Place, pager: Pager) -> Backlog {
-  // The link's windows hold its notices, now and in the last try at a stop.
-  claim before Pager.deliver(_, _, windows) { windows == site.windows }
-  claim result.windows == site.windows
-
-  notices = queue.Queue<Notice>.new(system.no_limit).with_handle(outbox => {
-    var unsent = List<Notice>()
-    _ = tasks.all(
-      () => {
-        while queue.pop(outbox) is :ok(notice) {
-          if not pager.deliver(notice, site.windows) { return unsent.push(notice) }
-        }
-      },
-      () => probe_until_stopped(site, config, place, notice => {
-        if not queue.try_put(outbox, notice) { panic("the outbox has no limit, and stays open") }
-      }),
-    )
-
-    unsent.append(queue.drain(outbox))
-    unsent
-  })
-
-  Backlog { windows: site.windows, notices }
+// Delivers an outbox's notices, until it's empty or the watch stops.
+fn send_from(first: Notice, pager: Pager) {
+  var notice = first
+  while pager.deliver(notice) { notice = Outboxes.advance(notice.link) else return }
 }
 
 spec fn delivered_count() -> Int { Pager.deliver.calls.count(call => call.result == true) }
 
 // Delivers notices in order until time runs out, and returns the rest.
-fn flush(backlog: Backlog, pager: Pager) -> List<Notice> {
-  claim before Pager.deliver(_, _, windows) { windows == backlog.windows }
-
+fn flush(backlog: [Notice], pager: Pager) -> List<Notice> {
   // A notice is only tried once all those before it were taken, and just the rest are returned.
-  claim before Pager.deliver(_, notice, _) { backlog.notices.get(delivered_count()) == notice }
-  claim result == backlog.notices[delivered_count()..]
+  claim before Pager.deliver(_, notice) { backlog.get(delivered_count()) == notice }
+  claim result == backlog[delivered_count()..]
   claim if not result.is_empty() { Pager.deliver returned false }
 
-  for at, notice in backlog.notices {
+  for at, notice in backlog {
     invariant delivered_count() == at
 
-    if not pager.deliver(notice, backlog.windows) { return copy backlog.notices[at..] }
+    if not pager.deliver(notice) { return copy backlog[at..] }
   }
 
   []

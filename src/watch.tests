@@ -2,6 +2,7 @@
 import system { FakeLog }
 import web { FakeHttp }
 import ./damping { Policy }
+import ./maintenance { Window }
 
 with Http = FakeHttp {}, Log = FakeLog.new()
 

@@ -1,0 +1,65 @@
+// The notices that the pager hasn't accepted yet. They're kept by their link's name, and apart from
+// its probing, so that they can outlast it.
+import tasks
+import ./config { Site }
+import ./maintenance { Window }
+import ./notice { Notice }
+
+pub shared port Outboxes = Mailroom { reload, add, next_to_start, advance, windows, backlogs }
+
+// Woken when an outbox needs a task to deliver from it.
+pub const needs_sender = tasks.Notify.new()
+
+// A notice stays first in its outbox until the pager has accepted it.
+type Outbox { windows: List<Window>, notices: Deque<Notice> = Deque() }
+
+// An outbox has one sender just while it has notices. `to_start` has the first notice of each one
+// whose sender hasn't begun.
+pub type Mailroom { outboxes: Map<Text, Outbox> = Map(), to_start: Deque<Notice> = Deque() }
+
+pub fn Mailroom.new(sites: [Site]) -> Mailroom {
+  var mailroom = Mailroom {}
+  mailroom.reload(sites)
+  mailroom
+}
+
+// Gives each site an outbox with its windows. Any other stays as it is, if it still has notices.
+fn Mailroom.reload(edit self, sites: [Site]) {
+  var outboxes = Map<Text, Outbox>()
+  for site in sites { outboxes[site.name] = Outbox { windows: site.windows } }
+
+  for name, outbox in @outboxes {
+    if outbox.notices.is_empty() { continue }
+    outboxes.get_or_insert(name, Outbox { windows: outbox.windows }).notices = outbox.notices
+  }
+
+  @outboxes = outboxes
+}
+
+fn Mailroom.add(edit self, notice: Notice) {
+  edit outbox = @outboxes.get(notice.link) else panic("a link that's watched has an outbox")
+  outbox.notices.push_back(notice)
+  if outbox.notices.size == 1 {
+    @to_start.push_back(notice)
+    needs_sender.wake_all()
+  }
+}
+
+fn Mailroom.next_to_start(edit self) -> Notice? { @to_start.pop_front() }
+
+// Removes a link's first notice, which the pager has accepted, and returns its next.
+fn Mailroom.advance(edit self, name: Str) -> Notice? {
+  edit outbox = @outboxes.get(name) else panic("an outbox stays while it has notices")
+  _ = outbox.notices.pop_front()
+  copy (try outbox.notices.first())
+}
+
+// Returns the windows that hold a link's notices.
+fn Mailroom.windows(self, name: Str) -> List<Window> {
+  (@outboxes.get(name) else panic("an outbox stays while it has notices")).windows
+}
+
+// Returns each link's notices, in the file's order, and then those of links that were removed.
+fn Mailroom.backlogs(self) -> List<List<Notice>> {
+  @outboxes.map((_, outbox) => outbox.notices.map(notice => notice))
+}
