@@ -2,7 +2,7 @@
 // a server.
 import json { Json }
 import ./damping { Damper, Policy }
-import ./maintenance { Previous, Window }
+import ./maintenance { Calendar, Window }
 
 pub type State = up | down
 pub State is Json
@@ -12,40 +12,36 @@ pub type Reason = first_probe | switched | suppression_lifted | window_ended
 pub Reason is Json
 
 // Windows go by the wall clock. Penalties go by `tick`, so that setting the date can't change them.
-pub data Probe { state: State, started: Moment, finished: Moment, tick: MonotonicTime }
+pub data Probe { state: State, finished: Moment, tick: MonotonicTime }
 
 pub type Link {
   pub readonly state: State? = none,  // what the last probe found
   pub readonly told: State? = none,   // what the last notice said
   pub readonly damper: Damper,
-  pub readonly previous: Previous,
+  pub readonly calendar: Calendar,
 }
 
-pub fn Link.new(now: Moment) -> Link {
+pub fn Link.new(windows: [Window], now: Moment) -> Link {
   // The team knows nothing yet, so the first state is news, and nothing is held against the link.
   claim result.state is none and result.told is none
   claim result.damper.last_penalty == 0.0 and not result.damper.is_suppressed
-  claim result.previous == Previous { started: now, was_during: false }
+  claim result.calendar == Calendar.new(windows, now)
 
-  Link { damper: Damper.new(), previous: Previous { started: now } }
+  Link { damper: Damper.new(), calendar: Calendar.new(windows, now) }
 }
 
-spec fn is_in_window(probe: Probe, windows: [Window]) -> Bool {
-  any window in windows {
-    window.start <= probe.started < window.end or window.start <= probe.finished < window.end
-  }
+pub fn Link.start_probe(edit self, now: Moment) { @calendar.start_probe(now) }
+
+spec fn is_in_window(link: Link, probe: Probe) -> Bool {
+  link.calendar.latest is :during
+    or any window in link.calendar.windows { window.start <= probe.finished < window.end }
 }
 
-spec fn is_first_after_window(link: Link, probe: Probe, windows: [Window]) -> Bool {
-  not is_in_window(probe, windows)
-    and (link.previous.was_during
-      or any window in windows { link.previous.started < window.end <= probe.started })
-}
-
-// Takes in a probe. If the team has to be told the state that it found, this returns why.
-pub fn Link.observe(edit self, probe: Probe, windows: [Window], policy: Policy) -> Reason? {
-  spec in_window = is_in_window(probe, windows)
-  spec after_window = is_first_after_window(old self, probe, windows)
+// Takes in the probe that was last started. If the team has to be told the state that it found,
+// this returns why.
+pub fn Link.observe(edit self, probe: Probe, policy: Policy) -> Reason? {
+  spec in_window = is_in_window(old self, probe)
+  spec after_window = not in_window and old @calendar.latest is :ended
   spec outlasted = after_window and probe.state is :down
   spec earns =
     not in_window and not after_window and (old @state) is some(last) and last != probe.state
@@ -87,13 +83,13 @@ pub fn Link.observe(edit self, probe: Probe, windows: [Window], policy: Policy) 
 
   // The next probe is judged against this one.
   claim @state == probe.state
-  claim @previous == Previous { started: probe.started, was_during: in_window }
+  claim @calendar.latest == if in_window { :during } else { :clear }
+  claim @calendar.windows == old @calendar.windows and @calendar.since == old @calendar.since
 
-  phase = maintenance.phase(windows, @previous, probe.started, probe.finished)
+  phase = @calendar.finish_probe(probe.finished)
   has_switched = @state is some(last) and last != probe.state
   was_suppressed = @damper.is_suppressed
   @state = probe.state
-  @previous = Previous { started: probe.started, was_during: phase is :during }
 
   // A switch that's found as a window ends happened during it, so it's free too.
   @damper.cool(policy, probe.tick)
@@ -122,22 +118,28 @@ pub fn Link.observe(edit self, probe: Probe, windows: [Window], policy: Policy) 
 pub proof fn no_window_hides_an_outage(
   link: Link,
   inside: Probe,
+  started: Moment,
   later: Probe,
-  windows: [Window],
   policy: Policy,
 ) {
-  require is_in_window(inside, windows) and not is_in_window(later, windows), later.state is :down
-  claim second_notice(link, inside, later, windows, policy) is not none
+  require is_in_window(link, inside), is_clear_outage(link.calendar.windows, started, later)
+  claim notice_from(after_probe(link, inside, policy), started, later, policy) is not none
 }
 
-spec fn second_notice(
-  link: Link,
-  first: Probe,
-  second: Probe,
-  windows: [Window],
-  policy: Policy,
-) -> Reason? {
+spec fn is_clear_outage(windows: [Window], started: Moment, probe: Probe) -> Bool {
+  probe.state is :down and not any window in windows {
+    window.start <= started < window.end or window.start <= probe.finished < window.end
+  }
+}
+
+spec fn after_probe(link: Link, probe: Probe, policy: Policy) -> Link {
   var watched = link
-  _ = watched.observe(first, windows, policy)
-  watched.observe(second, windows, policy)
+  _ = watched.observe(probe, policy)
+  watched
+}
+
+spec fn notice_from(link: Link, started: Moment, probe: Probe, policy: Policy) -> Reason? {
+  var watched = link
+  watched.start_probe(started)
+  watched.observe(probe, policy)
 }

@@ -4,14 +4,19 @@ fn minute(n: Int) -> Moment { Moment.epoch() + 1m * n }
 
 fn between(start: Int, end: Int) -> Window { Window { start: minute(start), end: minute(end) } }
 
+fn Link.probe(edit self, started: Moment, probe: Probe) -> Reason? {
+  @start_probe(started)
+  @observe(probe, policy)
+}
+
 // Probes once a minute, from minute 0. In `history`, ^ is up and _ is down.
 fn notices(history: Str, windows: [Window] = []) -> Text {
-  var link = Link.new(minute(0)), sent = List<Text>()
+  var link = Link.new(windows, minute(0)), sent = List<Text>()
   start = Clock.monotonic()
   for at, mark in history.bytes {
     state: State = if mark == '^' { :up } else { :down }
-    probe = Probe { state, started: minute(at), finished: minute(at), tick: start + 1m * at }
-    if link.observe(probe, windows, policy) is some(reason) {
+    probe = Probe { state, finished: minute(at), tick: start + 1m * at }
+    if link.probe(minute(at), probe) is some(reason) {
       sent.push("{at} {state.name} {reason.name}")
     }
   }
@@ -70,20 +75,11 @@ test "a watch that begins in a window sends its first state when that ends" {
 }
 
 test "a clock that steps back over a window's end during a probe doesn't lose the report" {
-  windows = [between(1, 5)]
-  var link = Link.new(minute(0))
-  stepped = Probe {
-    state: :down,
-    started: minute(5),
-    finished: minute(5) - 100ms,
-    tick: Clock.monotonic(),
-  }
-
-  expect link.observe(Probe { ..stepped, started: minute(0), finished: minute(0) }, windows, policy)
-    == :first_probe
-  expect link.observe(stepped, windows, policy) is none
-  expect link.observe(Probe { ..stepped, started: minute(6), finished: minute(6) }, windows, policy)
-    == :window_ended
+  var link = Link.new([between(1, 5)], minute(0))
+  stepped = Probe { state: :down, finished: minute(5) - 100ms, tick: Clock.monotonic() }
+  expect link.probe(minute(0), Probe { ..stepped, finished: minute(0) }) == :first_probe
+  expect link.probe(minute(5), stepped) is none
+  expect link.probe(minute(6), Probe { ..stepped, finished: minute(6) }) == :window_ended
 }
 
 // ## A model, written from the spec's words
@@ -128,12 +124,12 @@ test "a link sends what the model does" (stretches: List<(Minute, Length, Bool)>
     }
   }
 
-  var link = Link.new(minute(0)), sent = List<(Int, Bool)>()
+  var link = Link.new(windows, minute(0)), sent = List<(Int, Bool)>()
   start = Clock.monotonic()
   for at, this in minutes {
     state: State = if this.is_up { :up } else { :down }
-    probe = Probe { state, started: minute(at), finished: minute(at) + 1s, tick: start + 1m * at }
-    if link.observe(probe, windows, policy) is not none { sent.push((at, this.is_up)) }
+    probe = Probe { state, finished: minute(at) + 1s, tick: start + 1m * at }
+    if link.probe(minute(at), probe) is not none { sent.push((at, this.is_up)) }
   }
 
   expect sent == model(minutes)

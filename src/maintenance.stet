@@ -44,20 +44,44 @@ pub fn next_end(windows: [Window], moment: Moment) -> Moment? {
   windows.map(window => window.end).filter(end => end > moment).min()
 }
 
-// The last probe of a link, or the start of the watch if there hasn't been one.
-pub data Previous { started: Moment, was_during: Bool = false }
+// A link's windows, and how its probes stand to them.
+pub type Calendar {
+  pub readonly windows: List<Window>,
+  pub readonly since: Moment,  // when the last probe began, or else the watch
+
+  // How the last probe stands. It goes back to clear once that's been judged, outside a window.
+  pub readonly latest: Phase = :clear,
+}
+
+pub fn Calendar.new(windows: [Window], now: Moment) -> Calendar { Calendar { windows, since: now } }
+
+// Returns the earliest end of a window that no probe has followed yet.
+pub fn Calendar.next_end(self) -> Moment? { next_end(@windows, @since) }
+
+// Says whether a probe that begins now, outside a window, is the first after one. The times alone
+// can't show that, because the clock may have been set back.
+pub spec fn Calendar.has_ended(self, now: Moment) -> Bool {
+  @latest is not :clear or any window in @windows { @since < window.end <= now }
+}
+
+pub fn Calendar.start_probe(edit self, now: Moment) {
+  claim (@latest is :during) == covers(@windows, now)
+  claim (@latest is :ended) == (not covers(@windows, now) and (old self).has_ended(now))
+  claim @windows == old @windows and @since == now
+
+  has_ended = @latest is not :clear or (next_end(@windows, @since) is some(end) and end <= now)
+  @latest = if covers(@windows, now) { :during } else if has_ended { :ended } else { :clear }
+  @since = now
+}
 
 // A probe that began in a window says nothing about the link after it, and one that finished in a
-// window may have been spoiled by the work. So both count as `during`. The times alone can't show
-// that a window has ended since, because the clock may have been set back.
-pub fn phase(windows: [Window], previous: Previous, started: Moment, finished: Moment) -> Phase {
-  claim (result is :during) == (covers(windows, started) or covers(windows, finished))
-  claim if result is not :during {
-    (result is :ended)
-      == (previous.was_during or any window in windows { previous.started < window.end <= started })
-  }
+// window may have been spoiled by the work. So both count as `during`. If a probe finds nothing,
+// leave this out, and the next one takes its place as the first after a window.
+pub fn Calendar.finish_probe(edit self, now: Moment) -> Phase {
+  claim result == if covers(@windows, now) { :during } else { old @latest }
+  claim self == Calendar { ..old self, latest: if result is :during { :during } else { :clear } }
 
-  if covers(windows, started) or covers(windows, finished) { return :during }
-  if previous.was_during { return :ended }
-  if next_end(windows, previous.started) is some(end) and end <= started { :ended } else { :clear }
+  phase: Phase = if covers(@windows, now) { :during } else { @latest }
+  @latest = if phase is :during { :during } else { :clear }
+  phase
 }

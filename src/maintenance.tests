@@ -3,7 +3,9 @@ fn minute(n: Int) -> Moment { Moment.epoch() + 1m * n }
 fn between(start: Int, end: Int) -> Window { Window { start: minute(start), end: minute(end) } }
 
 fn phase_at(windows: [Window], previous_start: Int, started: Int, finished: Int) -> Phase {
-  phase(windows, Previous { started: minute(previous_start) }, minute(started), minute(finished))
+  var calendar = Calendar.new(windows, minute(previous_start))
+  calendar.start_probe(minute(started))
+  calendar.finish_probe(minute(finished))
 }
 
 test "a window includes its start, and not its end" {

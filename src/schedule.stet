@@ -1,6 +1,6 @@
 // Says when a link is next probed: at a steady interval, and also as each of its windows ends.
 import ./config { Period }
-import ./maintenance { Window }
+import ./maintenance { Calendar }
 
 // How far apart the links are probed as a window ends. If they all went at once, their TLS
 // handshakes would queue until they timed out, and healthy links would look down.
@@ -19,49 +19,41 @@ pub fn Place.new(position: Size, link_count: Size, interval: Period) -> Place {
   Place { offset: spacing * position, lag: min(spacing, window_end_spacing) * position }
 }
 
-pub type Schedule {
-  interval: Period,
-  timeout: Period,
-  place: Place,
-  due: MonotonicTime,
-  last_started: Moment,
-}
+pub type Schedule { interval: Period, timeout: Period, place: Place, due: MonotonicTime }
 
 pub fn Schedule.new(
   interval: Period,
   timeout: Period,
   place: Place,
-  now: Moment,
   tick: MonotonicTime,
 ) -> Schedule {
-  Schedule { interval, timeout, place, due: tick + place.offset, last_started: now }
+  Schedule { interval, timeout, place, due: tick + place.offset }
 }
 
 // Returns how long to wait for the next probe. One that might still be hanging when a window ends
 // is put off until then, so that the link is seen as the window left it.
-pub fn Schedule.pause(self, windows: [Window], now: Moment, tick: MonotonicTime) -> Duration {
+pub fn Schedule.pause(self, calendar: Calendar, now: Moment, tick: MonotonicTime) -> Duration {
   // It never sleeps more than its lag past the end of a window that no probe has followed yet.
-  claim every window in windows {
-    window.end <= @last_started or result <= max(window.end - now + @place.lag, 0s)
+  claim every window in calendar.windows {
+    window.end <= calendar.since or result <= max(window.end - now + @place.lag, 0s)
   }
 
   // Only a window's end moves a probe from its turn, and by one timeout and its lag at most.
   claim 0s <= result <= max(@due - tick, 0s) + @timeout + @place.lag
-  claim result == max(@due - tick, 0s) or any window in windows {
-    window.end > @last_started and result == max(window.end - now + @place.lag, 0s)
+  claim result == max(@due - tick, 0s) or any window in calendar.windows {
+    window.end > calendar.since and result == max(window.end - now + @place.lag, 0s)
   }
 
   until_due = max(@due - tick, 0s)
-  end = maintenance.next_end(windows, @last_started) else return until_due
+  end = calendar.next_end() else return until_due
   if end - now <= until_due + @timeout { max(end - now + @place.lag, 0s) } else { until_due }
 }
 
 // Records that a probe is starting. Turns that were missed aren't made up.
-pub fn Schedule.start_probe(edit self, now: Moment, tick: MonotonicTime) {
-  claim identical(self, Schedule { ..old self, due: @due, last_started: now })
+pub fn Schedule.start_probe(edit self, tick: MonotonicTime) {
+  claim identical(self, Schedule { ..old self, due: @due })
   claim if old @due <= tick { @due <= tick + @interval } else { @due == old @due }
 
-  @last_started = now
   if @due <= tick {
     @due = @due + (tick - @due).round_down(@interval) + @interval
   }

@@ -1,15 +1,19 @@
+import ./maintenance { Window }
+
 fn second(n: Int) -> Moment { Moment.epoch() + 1s * n }
 
 // Returns the seconds at which five probes start, with an interval of 10 s and a timeout of 3 s.
 fn starts(probe_takes: Duration, window_ends: [Int] = [], lag: Duration = 0s) -> List<Int> {
   windows = window_ends.map(end => Window { start: second(end - 5), end: second(end) })
   zero = Clock.monotonic()
-  var schedule = Schedule.new(10s, 3s, Place { offset: 1s, lag }, second(0), zero)
+  var schedule = Schedule.new(10s, 3s, Place { offset: 1s, lag }, zero)
+  var calendar = Calendar.new(windows, second(0))
   var elapsed = 0s
   var seconds = List<Int>()
   for _ in 0..5 {
-    elapsed += schedule.pause(windows, second(0) + elapsed, zero + elapsed)
-    schedule.start_probe(second(0) + elapsed, zero + elapsed)
+    elapsed += schedule.pause(calendar, second(0) + elapsed, zero + elapsed)
+    schedule.start_probe(zero + elapsed)
+    calendar.start_probe(second(0) + elapsed)
     seconds.push(elapsed.seconds())
     elapsed += probe_takes
   }
@@ -55,14 +59,14 @@ test "each window gets a probe as it ends, in whatever order they're listed" {
 test "a window that ended while a probe was held up gets one at once" {
   windows = [Window { start: second(0), end: second(6) }]
   zero = Clock.monotonic()
-  var schedule = Schedule.new(10s, 3s, Place { offset: 0s, lag: 0s }, second(0), zero)
-  schedule.start_probe(second(0), zero)
-  expect schedule.pause(windows, second(7), zero + 7s) == 0s
+  var schedule = Schedule.new(10s, 3s, Place { offset: 0s, lag: 0s }, zero)
+  schedule.start_probe(zero)
+  expect schedule.pause(Calendar.new(windows, second(0)), second(7), zero + 7s) == 0s
 }
 
 test "turns that were missed while the machine was frozen aren't made up" {
   zero = Clock.monotonic()
-  var schedule = Schedule.new(10s, 3s, Place { offset: 1s, lag: 0s }, second(0), zero)
-  schedule.start_probe(second(95), zero + 95s)
-  expect schedule.pause([], second(95), zero + 95s) == 6s
+  var schedule = Schedule.new(10s, 3s, Place { offset: 1s, lag: 0s }, zero)
+  schedule.start_probe(zero + 95s)
+  expect schedule.pause(Calendar.new([], second(95)), second(95), zero + 95s) == 6s
 }

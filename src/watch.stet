@@ -64,16 +64,16 @@ fn probe_until_stopped(site: Site, config: Config, place: Place, raise: fn(take 
   // Nothing but a stop ends the watch of a link, and it waits just as long as its schedule says.
   claim stop.was_seen()
   claim before stop.sleep(time) {
-    last Schedule.pause(_, windows, _, _) returned pause
+    last Schedule.pause(_, calendar, _, _) returned pause
       and time == pause
-      and windows == site.windows
+      and calendar.windows == site.windows
   }
 
   claim before health.ask(url, timeout) { url == site.health_url and timeout == config.timeout }
 
   // A probe is judged by what the site answered, and never once a stop may have spoiled it.
-  claim before Link.observe(_, probe, windows, policy) {
-    windows == site.windows
+  claim before Link.observe(judged, probe, policy) {
+    judged.calendar.windows == site.windows
       and policy == config.policy
       and last health.ask returned answer
       and health.state_of(answer) == probe.state
@@ -90,19 +90,18 @@ fn probe_until_stopped(site: Site, config: Config, place: Place, raise: fn(take 
   }
 
   claim before Notice.new(name, state, reason, at) {
-    last Link.observe(_, probe, _, _) returned some(decided)
+    last Link.observe(_, probe, _) returned some(decided)
       and (name, state, reason, at) == (site.name, probe.state, decided, probe.finished)
   }
 
-  began = Clock.now()
-  var link = Link.new(began)
-  var schedule = Schedule.new(config.interval, config.timeout, place, began, Clock.monotonic())
+  var link = Link.new(site.windows, Clock.now())
+  var schedule = Schedule.new(config.interval, config.timeout, place, Clock.monotonic())
 
-  while stop.sleep(schedule.pause(site.windows, Clock.now(), Clock.monotonic())) {
+  while stop.sleep(schedule.pause(link.calendar, Clock.now(), Clock.monotonic())) {
     invariant health.state_of.calls.size == health.ask.calls.size
 
-    started = Clock.now()
-    schedule.start_probe(started, Clock.monotonic())
+    link.start_probe(Clock.now())
+    schedule.start_probe(Clock.monotonic())
     answer = health.ask(site.health_url, config.timeout)
     if stop.is_due() { return }
 
@@ -111,13 +110,13 @@ fn probe_until_stopped(site: Site, config: Config, place: Place, raise: fn(take 
       continue
     }
 
-    before = link
-    probe = Probe { state, started, finished: Clock.now(), tick: Clock.monotonic() }
-    verdict = link.observe(probe, site.windows, config.policy)
+    (last_state, was_suppressed) = (link.state, link.damper.is_suppressed)
+    probe = Probe { state, finished: Clock.now(), tick: Clock.monotonic() }
+    verdict = link.observe(probe, config.policy)
     if verdict is some(reason) { raise(Notice.new(site.name, state, reason, probe.finished)) }
 
-    if before.state != state { Log.line("{site.name} is {state.name}: {answer.describe()}") }
-    match (before.damper.is_suppressed, link.damper.is_suppressed) {
+    if last_state != state { Log.line("{site.name} is {state.name}: {answer.describe()}") }
+    match (was_suppressed, link.damper.is_suppressed) {
       (false, true) => Log.line("{site.name} is flapping, so its notices are suppressed")
       (true, false) => Log.line("{site.name} is no longer suppressed")
       else => {}
