@@ -47,7 +47,10 @@ pub fn next_end(windows: [Window], moment: Moment) -> Moment? {
 // A link's windows, and how its probes stand to them.
 pub type Calendar {
   pub readonly windows: List<Window>,
-  pub readonly since: Moment,  // when the last probe began, or else the watch
+  pub readonly since: Moment,  // the start of the watch, the last probe's start or the last reload
+
+  // The first end of an earlier file's window that no probe has followed yet.
+  pub readonly owed_end: Moment? = none,
 
   // How the last probe stands. It goes back to clear once that's been judged, outside a window.
   pub readonly latest: Phase = :clear,
@@ -56,22 +59,35 @@ pub type Calendar {
 pub fn Calendar.new(windows: [Window], now: Moment) -> Calendar { Calendar { windows, since: now } }
 
 // Returns the earliest end of a window that no probe has followed yet.
-pub fn Calendar.next_end(self) -> Moment? { next_end(@windows, @since) }
+pub fn Calendar.next_end(self) -> Moment? {
+  end = next_end(@windows, @since) else return @owed_end
+  min(end, @owed_end else end)
+}
 
 // Says whether a probe that begins now, outside a window, is the first after one. The times alone
 // can't show that, because the clock may have been set back.
 pub spec fn Calendar.has_ended(self, now: Moment) -> Bool {
-  @latest is not :clear or any window in @windows { @since < window.end <= now }
+  @latest is not :clear
+    or @owed_end is not none
+    or any window in @windows { @since < window.end <= now }
+}
+
+// Returns the first end that has come by `now`, and that no probe has followed.
+fn Calendar.end_by(self, now: Moment) -> Moment? {
+  if @owed_end is not none { return @owed_end }
+  end = try next_end(@windows, @since)
+  if end <= now { end } else { none }
 }
 
 pub fn Calendar.start_probe(edit self, now: Moment) {
   claim (@latest is :during) == covers(@windows, now)
   claim (@latest is :ended) == (not covers(@windows, now) and (old self).has_ended(now))
-  claim @windows == old @windows and @since == now
+  claim @windows == old @windows and @since == now and @owed_end is none
 
-  has_ended = @latest is not :clear or (next_end(@windows, @since) is some(end) and end <= now)
+  has_ended = @latest is not :clear or @end_by(now) is not none
   @latest = if covers(@windows, now) { :during } else if has_ended { :ended } else { :clear }
   @since = now
+  @owed_end = none
 }
 
 // A probe that began in a window says nothing about the link after it, and one that finished in a
@@ -84,4 +100,26 @@ pub fn Calendar.finish_probe(edit self, now: Moment) -> Phase {
   phase: Phase = if covers(@windows, now) { :during } else { @latest }
   @latest = if phase is :during { :during } else { :clear }
   phase
+}
+
+// The old windows count up to `now`, and the new ones from then on.
+pub fn Calendar.reload(edit self, windows: [Window], now: Moment) {
+  spec had_ended = (old @owed_end) is not none
+    or any window in old @windows { old @since < window.end <= now }
+  spec is_cut_short = covers(old @windows, now) and not covers(windows, now)
+
+  // An end is owed just if an old window is over, and the probe for it is put no later.
+  claim (@owed_end is not none) == (had_ended or is_cut_short)
+  claim if had_ended {
+    @owed_end == (old self).end_by(now)
+  } else if is_cut_short {
+    @owed_end == now
+  }
+
+  claim @windows == windows and @since == now and @latest == old @latest
+
+  @owed_end = @end_by(now)
+  if @owed_end is none and covers(@windows, now) and not covers(windows, now) { @owed_end = now }
+  @windows = windows
+  @since = now
 }

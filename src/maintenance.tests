@@ -47,3 +47,63 @@ test "windows that touch or overlap end together, in whatever order they're list
 }
 
 test "with no windows, every probe is clear" { expect phase_at([], 0, 1, 2) == :clear }
+
+// ## Reloading
+
+// The link was last probed at minute 12, and the file is reloaded at minute 15.
+fn reloaded(before: [Window], after: [Window]) -> Calendar {
+  var calendar = Calendar.new(before, minute(0))
+  _ = calendar.probe_at(12)
+  calendar.reload(after, minute(15))
+  calendar
+}
+
+fn Calendar.probe_at(edit self, at: Int) -> Phase {
+  @start_probe(minute(at))
+  @finish_probe(minute(at))
+}
+
+test "a window that no longer covers the present ends at the reload, once" {
+  after: List<Window> = each([], [between(10, 11)], [between(30, 40)])
+  var calendar = reloaded([between(each(10, 14, 15), 60)], after)
+  calendar.reload(after, minute(16))
+  expect calendar.next_end() == minute(15)
+  expect calendar.probe_at(17) == :ended
+  expect calendar.probe_at(18) == :clear
+}
+
+test "a window that's extended has no end at its old time" {
+  expect reloaded([between(10, 20)], [between(10, 30)]).next_end() == minute(30)
+}
+
+test "adding a window that's over changes nothing" {
+  var calendar = reloaded([], [between(10, each(14, 15))])
+  expect calendar.next_end() is none
+  expect calendar.probe_at(16) == :clear
+}
+
+test "deleting a window that's over doesn't lose the probe for its end" {
+  var calendar = reloaded([between(13, 14)], [])
+  expect calendar.next_end() == minute(14)
+  expect calendar.probe_at(16) == :ended
+}
+
+test "a probe that's under way starts by the old windows, and finishes by the new" {
+  (before, after, this, next): (List<Window>, List<Window>, Phase, Phase) = each(
+    ([between(10, 60)], [], :during, :ended),
+    ([], [between(10, 17)], :during, :ended),
+    ([], [between(10, 15)], :clear, :clear),
+    ([between(15, 60)], [], :clear, :ended),
+  )
+
+  var calendar = Calendar.new(before, minute(0))
+  calendar.start_probe(minute(14))
+  calendar.reload(after, minute(15))
+  expect calendar.finish_probe(minute(16)) == this
+  expect calendar.probe_at(18) == next
+}
+
+test "setting the date back doesn't revive a deleted window, or lose its end" {
+  var calendar = reloaded([between(13, 60)], [])
+  expect calendar.probe_at(each(5, 14)) == :ended
+}

@@ -38,11 +38,15 @@ pub fn Schedule.pause(self, calendar: Calendar, now: Moment, tick: MonotonicTime
     window.end <= calendar.since or result <= max(window.end - now + @place.lag, 0s)
   }
 
+  claim if calendar.owed_end is some(end) { result <= max(end - now + @place.lag, 0s) }
+
   // Only a window's end moves a probe from its turn, and by one timeout and its lag at most.
   claim 0s <= result <= max(@due - tick, 0s) + @timeout + @place.lag
-  claim result == max(@due - tick, 0s) or any window in calendar.windows {
-    window.end > calendar.since and result == max(window.end - now + @place.lag, 0s)
-  }
+  claim result == max(@due - tick, 0s)
+    or any window in calendar.windows {
+      window.end > calendar.since and result == max(window.end - now + @place.lag, 0s)
+    }
+    or (calendar.owed_end is some(end) and result == max(end - now + @place.lag, 0s))
 
   until_due = max(@due - tick, 0s)
   end = calendar.next_end() else return until_due
@@ -57,4 +61,16 @@ pub fn Schedule.start_probe(edit self, tick: MonotonicTime) {
   if @due <= tick {
     @due = @due + (tick - @due).round_down(@interval) + @interval
   }
+}
+
+// A link keeps its turns, unless the interval has changed.
+pub fn Schedule.reload(
+  edit self,
+  interval: Period,
+  timeout: Period,
+  place: Place,
+  tick: MonotonicTime,
+) {
+  due = if interval == @interval { @due } else { tick + place.offset }
+  self = Schedule { interval, timeout, place, due }
 }

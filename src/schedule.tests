@@ -70,3 +70,19 @@ test "turns that were missed while the machine was frozen aren't made up" {
   schedule.start_probe(zero + 95s)
   expect schedule.pause(Calendar.new([], second(95)), second(95), zero + 95s) == 6s
 }
+
+test "a reload keeps a link's turns, unless it changes the interval" {
+  (interval, pause) = each((10s, 6s), (1m, 2s))
+  zero = Clock.monotonic()
+  var schedule = Schedule.new(10s, 3s, Place { offset: 7s, lag: 0s }, zero)
+  schedule.reload(interval, 4s, Place { offset: 2s, lag: 0s }, zero + 1s)
+  expect schedule.pause(Calendar.new([], second(0)), second(1), zero + 1s) == pause
+}
+
+test "a link is probed its lag after a reload ends its window" {
+  zero = Clock.monotonic()
+  schedule = Schedule.new(1m, 3s, Place { offset: 30s, lag: 5ms }, zero)
+  var calendar = Calendar.new([Window { start: second(0), end: second(600) }], second(0))
+  calendar.reload([], second(1))
+  expect schedule.pause(calendar, second(1), zero + 1s) == 5ms
+}
