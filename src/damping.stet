@@ -11,18 +11,18 @@ pub data Policy {
   resume_below: Points,
 }
 
-// The penalty is stored as it stood at the last switch, and not decayed at each probe, so rounding
-// doesn't build up and the result doesn't depend on how often the link is probed.
+// The penalty is stored as it stood at the last switch or change of half-life. It isn't decayed at
+// each probe or reload, so rounding doesn't build up and the result doesn't depend on how often.
 pub type Damper {
   pub readonly last_penalty: F64 = 0.0,
-  pub readonly last_switch: MonotonicTime = MonotonicTime.distant_past(),
+  pub readonly as_of: MonotonicTime = MonotonicTime.distant_past(),
   pub readonly is_suppressed: Bool = false,
 }
 
 pub fn Damper.new() -> Damper { Damper {} }
 
 pub fn Damper.penalty(self, policy: Policy, now: MonotonicTime) -> F64 {
-  half_lives = (now - @last_switch).float_seconds() / policy.half_life.float_seconds()
+  half_lives = (now - @as_of).float_seconds() / policy.half_life.float_seconds()
   @last_penalty * F64(0.5).pow(half_lives)
 }
 
@@ -38,10 +38,24 @@ pub fn Damper.cool(edit self, policy: Policy, now: MonotonicTime) {
 // Adds the penalty for one switch.
 pub fn Damper.penalize(edit self, policy: Policy, now: MonotonicTime) {
   claim identical(@last_penalty, (old self).penalty(policy, now) + F64(policy.penalty))
-  claim @last_switch == now
+  claim @as_of == now
   claim @is_suppressed == (old @is_suppressed or @last_penalty > F64(policy.suppress_above))
 
   @last_penalty = @penalty(policy, now) + F64(policy.penalty)
-  @last_switch = now
+  @as_of = now
   if @last_penalty > F64(policy.suppress_above) { @is_suppressed = true }
+}
+
+// The penalty decays by the old half-life up to `now`, and by the new one afterward.
+pub fn Damper.reload(edit self, before: Policy, after: Policy, now: MonotonicTime) {
+  claim @is_suppressed == old @is_suppressed
+  claim if after.half_life == before.half_life {
+    identical(self, old self)
+  } else {
+    @as_of == now and identical(@last_penalty, (old self).penalty(before, now))
+  }
+
+  if after.half_life == before.half_life { return }
+  @last_penalty = @penalty(before, now)
+  @as_of = now
 }

@@ -56,3 +56,29 @@ test "whatever the numbers, a link that holds still is heard from again" (number
     expect not damper.is_suppressed
   }
 }
+
+test "a penalty decays by the old half-life up to a reload, and by the new one afterward" {
+  start = Clock.monotonic()
+  slower = Policy { ..policy, half_life: 1h, penalty: 7 }
+  var damper = after_switches(1, start)
+  damper.reload(policy, slower, start + 10m)
+  expect damper.penalty(slower, start + 10m) == 500.0
+  expect damper.penalty(slower, start + 70m) == 250.0
+}
+
+test "a reload alone neither begins nor ends suppression" {
+  start = Clock.monotonic()
+  strict = Policy { ..policy, suppress_above: 200, resume_below: 100 }
+  var damper = after_switches(1, start)
+  damper.reload(policy, strict, start)
+  damper.cool(strict, start)
+  expect not damper.is_suppressed
+  damper.penalize(strict, start)
+  expect damper.is_suppressed
+
+  lax = Policy { ..policy, suppress_above: 9000, resume_below: 8000 }
+  damper.reload(strict, lax, start)
+  expect damper.is_suppressed
+  damper.cool(lax, start)
+  expect not damper.is_suppressed
+}

@@ -30,6 +30,23 @@ pub fn Link.new(windows: [Window], now: Moment) -> Link {
   Link { damper: Damper.new(), calendar: Calendar.new(windows, now) }
 }
 
+// Takes a new file's windows, and its damping numbers, which were `before` and are now `after`.
+pub fn Link.reload(
+  edit self,
+  windows: [Window],
+  before: Policy,
+  after: Policy,
+  now: Moment,
+  tick: MonotonicTime,
+) {
+  claim @state == old @state and @told == old @told
+  claim @damper.is_suppressed == old @damper.is_suppressed
+  claim @calendar.windows == windows
+
+  @calendar.reload(windows, now)
+  @damper.reload(before, after, tick)
+}
+
 pub fn Link.start_probe(edit self, now: Moment) { @calendar.start_probe(now) }
 
 spec fn is_in_window(link: Link, probe: Probe) -> Bool {
@@ -65,14 +82,13 @@ pub fn Link.observe(edit self, probe: Probe, policy: Policy) -> Reason? {
 
   // Each switch outside a window adds one penalty, and nothing else does.
   claim if earns {
-    @damper.last_switch == probe.tick
+    @damper.as_of == probe.tick
       and identical(
         @damper.last_penalty,
         (old @damper).penalty(policy, probe.tick) + F64(policy.penalty),
       )
   } else {
-    @damper.last_switch == old @damper.last_switch
-      and identical(@damper.last_penalty, old @damper.last_penalty)
+    @damper.as_of == old @damper.as_of and identical(@damper.last_penalty, old @damper.last_penalty)
   }
 
   // Suppression begins above one threshold, and ends below the other.
