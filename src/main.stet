@@ -20,6 +20,7 @@ import ./notice { Notice }
 import ./open_files
 import ./outbox { Mailroom, Outboxes }
 import ./pager
+import ./roster { Links, Roster }
 import ./watch
 
 // The claims on these functions cover the whole program, since there's no way round them.
@@ -78,7 +79,7 @@ fn run() -> u8 {
   (exit_code, _) = sockets.until_signal([:int, :term, :hup], watch.last_call * 2, () => {
     // The client would log each probe that fails, where the watch logs only the changes.
     with Http = client.new_pool(quiet: true), Outboxes = Mailroom.new(setup.sites) {
-      watch.run(setup, paging)
+      with Links = Roster.new(setup, Clock.now(), Clock.monotonic()) { watch.run(paging) }
 
       // Another Ctrl-C would kill the program before it had said what's unsent.
       sockets.ignore_signals([:int], () => report_unsent(watch.last_try(paging)))

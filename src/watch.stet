@@ -1,13 +1,12 @@
 // Runs a task to probe each link, and another while it has notices. None can hold up another.
 import tasks
-import ./config { Config, Site }
 import ./health
-import ./link { Link, Probe }
+import ./link { Probe }
 import ./notice { Notice }
 import ./outbox { Outboxes }
 import ./pager { Pager }
 import ./pool
-import ./schedule { Place, Schedule }
+import ./roster { Links }
 import ./stop
 
 // How long a stop waits for the pager to take the notices that are left.
@@ -15,17 +14,14 @@ pub const last_call = 5s
 
 // Watches every link until it's canceled. Probing never waits for the pager. The notices wait in
 // the link's outbox, and go out in order.
-pub fn run(config: Config, pager: Pager) {
+pub fn run(pager: Pager) {
   _ = tasks.all(
     () => pool.run(
       outbox.needs_sender,
       () => Outboxes.next_to_start(),
       first => send_from(first, pager),
     ),
-    () => tasks.each_index(config.sites.size, at => {
-      place = Place.new(at, config.sites.size, config.interval)
-      probe_until_stopped(config.sites[at], config, place, notice => Outboxes.add(notice))
-    }),
+    () => pool.run(roster.changed, () => Links.next_to_start(), name => probe_until_stopped(name)),
   )
 }
 
@@ -60,65 +56,71 @@ fn flush(backlog: [Notice], pager: Pager) -> List<Notice> {
   []
 }
 
-fn probe_until_stopped(site: Site, config: Config, place: Place, raise: fn(take Notice)) {
-  // Nothing but a stop ends the watch of a link, and it waits just as long as its schedule says.
+fn probe_until_stopped(name: Str) {
+  // Nothing but a stop ends the watch of a link that's on the roster.
   claim stop.was_seen()
+    or Links.pause(name) returned none
+    or Links.start_probe(name) returned none
+    or Links.observe(name) returned none
+
+  // It waits just as long as its schedule says, and probes what the roster says.
   claim before stop.sleep(time) {
-    last Schedule.pause(_, calendar, _, _) returned pause
-      and time == pause
-      and calendar.windows == site.windows
+    last Links.pause(name) returned some(pause) and time == pause
   }
 
-  claim before health.ask(url, timeout) { url == site.health_url and timeout == config.timeout }
+  claim before health.ask(url, timeout) {
+    last Links.start_probe(name) returned some(target)
+      and url == target.url
+      and timeout == target.timeout
+  }
 
   // A probe is judged by what the site answered, and never once a stop may have spoiled it.
-  claim before Link.observe(judged, probe, policy) {
-    judged.calendar.windows == site.windows
-      and policy == config.policy
+  claim before Links.observe(judged, probe) {
+    judged == name
       and last health.ask returned answer
       and health.state_of(answer) == probe.state
-      and not stop.was_seen()
       and after health.ask(_, _) returned _ { stop.is_due returned false }
+      and not stop.was_seen()
   }
 
   // No finding is skipped, and each decision to tell the team becomes one notice that says so.
   claim before stop.sleep(_) {
     health.state_of.calls.size == health.ask.calls.size
-      and Link.observe.calls.size
+      and Links.observe.calls.size
         == health.state_of.calls.count(call => call.result is some(some(_)))
-      and Notice.new.calls.size == Link.observe.calls.count(call => call.result is some(some(_)))
+      and Notice.new.calls.size == Links.observe.calls.count(
+        call => call.result is some(some(verdict)) and verdict.reason is not none
+      )
   }
 
-  claim before Notice.new(name, state, reason, at) {
-    last Link.observe(_, probe, _) returned some(decided)
-      and (name, state, reason, at) == (site.name, probe.state, decided, probe.finished)
+  claim before Notice.new(about, state, reason, at) {
+    last Links.observe(_, probe) returned some(verdict)
+      and verdict.reason == reason
+      and (about, state, at) == (name, probe.state, probe.finished)
   }
 
-  var link = Link.new(site.windows, Clock.now())
-  var schedule = Schedule.new(config.interval, config.timeout, place, Clock.monotonic())
-
-  while stop.sleep(schedule.pause(link.calendar, Clock.now(), Clock.monotonic())) {
+  while Links.pause(name, Clock.now(), Clock.monotonic()) is some(time) and stop.sleep(time) {
     invariant health.state_of.calls.size == health.ask.calls.size
 
-    link.start_probe(Clock.now())
-    schedule.start_probe(Clock.monotonic())
-    answer = health.ask(site.health_url, config.timeout)
+    target = Links.start_probe(name, Clock.now(), Clock.monotonic()) else return
+    answer = health.ask(target.url, target.timeout)
     if stop.is_due() { return }
 
     state = health.state_of(answer) else {
-      Log.line("{site.name} wasn't probed: {answer.describe()}")
+      Log.line("{name} wasn't probed: {answer.describe()}")
       continue
     }
 
-    (last_state, was_suppressed) = (link.state, link.damper.is_suppressed)
     probe = Probe { state, finished: Clock.now(), tick: Clock.monotonic() }
-    verdict = link.observe(probe, config.policy)
-    if verdict is some(reason) { raise(Notice.new(site.name, state, reason, probe.finished)) }
+    verdict = Links.observe(name, probe) else return
+    if verdict.reason is some(reason) {
+      Outboxes.add(Notice.new(name, state, reason, probe.finished))
+    }
 
-    if last_state != state { Log.line("{site.name} is {state.name}: {answer.describe()}") }
-    match (was_suppressed, link.damper.is_suppressed) {
-      (false, true) => Log.line("{site.name} is flapping, so its notices are suppressed")
-      (true, false) => Log.line("{site.name} is no longer suppressed")
+    if verdict.last_state != state { Log.line("{name} is {state.name}: {answer.describe()}") }
+    match (verdict.was_suppressed, verdict.is_suppressed) {
+      (false, true) => Log.line("{name} is flapping, so its notices are suppressed")
+      (true, false) => Log.line("{name} is no longer suppressed")
       else => {}
     }
   }

@@ -1,8 +1,11 @@
 // These tests script the answer to each probe, for what a fake site can't cause.
 import system { FakeLog }
 import web { FakeHttp }
+import ./config { Config, Site }
 import ./damping { Policy }
 import ./maintenance { Window }
+import ./outbox { Mailroom }
+import ./roster { Roster }
 
 with Http = FakeHttp {}, Log = FakeLog.new()
 
@@ -20,12 +23,12 @@ fn raised(answers: Str, windows: List<Window> = []) -> Text {
   site = Site { name: "leeds", health_url: "http://leeds.example/health", windows }
   config = Config { interval: 10s, timeout: 3s, policy, sites: [site] }
   start = Clock.now()
-  var notices = List<Text>()
-  _ = tasks.within(10s * answers.size - 1s, () => {
-    probe_until_stopped(site, config, Place.new(0, 1, 10s), notice => {
-      notices.push("{(notice.at - start).seconds()} {notice.state.name} {notice.reason.name}")
-    })
-  })
+  notices = with Links = Roster.new(config, start, Clock.monotonic()),
+      Outboxes = Mailroom.new([site]) {
+    _ = tasks.within(10s * answers.size - 1s, () => probe_until_stopped("leeds"))
+    Outboxes.backlogs()[0]
+      .map(notice => "{(notice.at - start).seconds()} {notice.state.name} {notice.reason.name}")
+  }
 
   expect Http.replies.is_empty()
   notices.join(", ")
