@@ -6,7 +6,7 @@ import ./notice { Notice }
 import ./outbox { Outboxes }
 import ./pager { Pager }
 import ./pool
-import ./roster { Links }
+import ./roster { Key, Links }
 import ./stop
 
 // How long a stop waits for the pager to take the notices that are left.
@@ -21,7 +21,7 @@ pub fn run(pager: Pager) {
       () => Outboxes.next_to_start(),
       first => send_from(first, pager),
     ),
-    () => pool.run(roster.changed, () => Links.next_to_start(), name => probe_until_stopped(name)),
+    () => pool.run(roster.changed, () => Links.next_to_start(), key => watch_link(key)),
   )
 }
 
@@ -56,31 +56,39 @@ fn flush(backlog: [Notice], pager: Pager) -> List<Notice> {
   []
 }
 
-fn probe_until_stopped(name: Str) {
+// Removing a link stops its task, which drops any probe that's under way.
+fn watch_link(key: Key) {
+  tasks.cancel_when(
+    () => probe_until_stopped(key),
+    () => {
+      _ = roster.changed.wait_until(forever, () => not Links.has(key))
+    },
+  )
+}
+
+fn probe_until_stopped(key: Key) {
   // Nothing but a stop ends the watch of a link that's on the roster.
-  claim stop.was_seen()
-    or Links.pause(name) returned none
-    or Links.start_probe(name) returned none
-    or Links.observe(name) returned none
+  claim stop.is_due returned true
+    or Links.pause(key) returned none
+    or Links.start_probe(key) returned none
+    or Links.observe(key) returned none
 
   // It waits just as long as its schedule says, and probes what the roster says.
-  claim before stop.sleep(time) {
-    last Links.pause(name) returned some(pause) and time == pause
-  }
+  claim before stop.sleep(time) { last Links.pause(key) returned some(pause) and time == pause }
 
   claim before health.ask(url, timeout) {
-    last Links.start_probe(name) returned some(target)
+    last Links.start_probe(key) returned some(target)
       and url == target.url
       and timeout == target.timeout
   }
 
   // A probe is judged by what the site answered, and never once a stop may have spoiled it.
   claim before Links.observe(judged, probe) {
-    judged == name
+    judged == key
       and last health.ask returned answer
       and health.state_of(answer) == probe.state
       and after health.ask(_, _) returned _ { stop.is_due returned false }
-      and not stop.was_seen()
+      and not stop.is_due returned true
   }
 
   // No finding is skipped, and each decision to tell the team becomes one notice that says so.
@@ -96,31 +104,37 @@ fn probe_until_stopped(name: Str) {
   claim before Notice.new(about, state, reason, at) {
     last Links.observe(_, probe) returned some(verdict)
       and verdict.reason == reason
-      and (about, state, at) == (name, probe.state, probe.finished)
+      and (about, state, at) == (key.name, probe.state, probe.finished)
   }
 
-  while Links.pause(name, Clock.now(), Clock.monotonic()) is some(time) and stop.sleep(time) {
+  while Links.pause(key, Clock.now(), Clock.monotonic()) is some(time) {
     invariant health.state_of.calls.size == health.ask.calls.size
 
-    target = Links.start_probe(name, Clock.now(), Clock.monotonic()) else return
+    // A reload may have moved the next probe.
+    if not tasks.cancel_on_wake(roster.changed, () => stop.sleep(time)) {
+      if stop.is_due() { return }
+      continue
+    }
+
+    target = Links.start_probe(key, Clock.now(), Clock.monotonic()) else return
     answer = health.ask(target.url, target.timeout)
     if stop.is_due() { return }
 
     state = health.state_of(answer) else {
-      Log.line("{name} wasn't probed: {answer.describe()}")
+      Log.line("{key.name} wasn't probed: {answer.describe()}")
       continue
     }
 
     probe = Probe { state, finished: Clock.now(), tick: Clock.monotonic() }
-    verdict = Links.observe(name, probe) else return
+    verdict = Links.observe(key, probe) else return
     if verdict.reason is some(reason) {
-      Outboxes.add(Notice.new(name, state, reason, probe.finished))
+      Outboxes.add(Notice.new(key.name, state, reason, probe.finished))
     }
 
-    if verdict.last_state != state { Log.line("{name} is {state.name}: {answer.describe()}") }
+    if verdict.last_state != state { Log.line("{key.name} is {state.name}: {answer.describe()}") }
     match (verdict.was_suppressed, verdict.is_suppressed) {
-      (false, true) => Log.line("{name} is flapping, so its notices are suppressed")
-      (true, false) => Log.line("{name} is no longer suppressed")
+      (false, true) => Log.line("{key.name} is flapping, so its notices are suppressed")
+      (true, false) => Log.line("{key.name} is no longer suppressed")
       else => {}
     }
   }

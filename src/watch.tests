@@ -25,7 +25,8 @@ fn raised(answers: Str, windows: List<Window> = []) -> Text {
   start = Clock.now()
   notices = with Links = Roster.new(config, start, Clock.monotonic()),
       Outboxes = Mailroom.new([site]) {
-    _ = tasks.within(10s * answers.size - 1s, () => probe_until_stopped("leeds"))
+    key = Links.next_to_start() else panic("leeds is new")
+    _ = tasks.within(10s * answers.size - 1s, () => watch_link(key))
     Outboxes.backlogs()[0]
       .map(notice => "{(notice.at - start).seconds()} {notice.state.name} {notice.reason.name}")
   }
