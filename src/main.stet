@@ -1,7 +1,8 @@
 // linkwatch [--check] CONFIG
 //
 // Watches the links to branch sites, and pages the team when one goes down or comes back.
-// PAGER_URL says where the paging service is, and PAGER_TOKEN is its token.
+// PAGER_URL says where the paging service is, and PAGER_TOKEN is its token. SIGUSR1 makes it read
+// CONFIG again.
 
 // A panic in one link's task would end the watch of them all, and lose their unsent notices.
 must only panic explicitly
@@ -9,17 +10,17 @@ must only panic explicitly
 import cli
 import client
 import io
-import settings
 import sockets
-import unix
-import ./config { Config }
+import tasks
 import ./error_stream { ErrorStream, StandardError }
 import ./health
 import ./log
 import ./notice { Notice }
 import ./open_files
+import ./options { Options, read_config }
 import ./outbox { Mailroom, Outboxes }
 import ./pager
+import ./reload
 import ./roster { Links, Roster }
 import ./watch
 
@@ -33,28 +34,21 @@ claim never uses pager.Pager.deliver except [watch.send_from, watch.flush]
 claim never uses Log except [run, StandardError.write]
 claim never uses Stderr except [StandardError.write]
 
-// Watches site links, and pages the team when one goes down or comes back.
-data Options {
-  config: cli.File,  // a JSON file of links, damping numbers and maintenance windows
-  check: Bool,       // only say whether the file is good
-}
-
-Options is cli.Cli { config as "CONFIG" }
-
-fn read_config() -> config.File {
-  settings.load(() => settings.read_json<config.File>(cli.given<Options>().config.path()))
-}
-
 fn main() -> u8 {
   with ErrorStream = StandardError.open() { run_with_log() }
 }
 
 // A scene's standard error can't stall, so some tests begin here, with a fake one.
 fn run_with_log() -> u8 {
-  with log.Unwritten = log.Writer.new(), Log = log.Queued {} { log.flush_during(run) }
+  // SIGUSR1 would kill the program if it weren't caught from first to last.
+  sockets.receive_signals([:usr1], signals => {
+    with log.Unwritten = log.Writer.new(), Log = log.Queued {} {
+      log.flush_during(() => run(signals))
+    }
+  })
 }
 
-fn run() -> u8 {
+fn run(signals: sockets.SignalQueue) -> u8 {
   options = cli.read<Options>("linkwatch") catch e { return cli.report(e) }
   file = read_config() catch e { return io.report(2, "linkwatch: {e}") }
   setup = file.check() catch e { return io.report(2, "linkwatch: {e}") }
@@ -65,21 +59,16 @@ fn run() -> u8 {
 
   paging = pager.from_env() catch e { return io.report(2, "linkwatch: {e}") }
 
-  // With too few, hung probes would take every socket, and the other links would go unwatched.
-  needed = open_files.needed(setup, paging)
-  if Process.resource_limit(:files) is :ok(allowed, _) and allowed < needed {
-    return io.report(
-      2,
-      "linkwatch: these links need {needed} open files, and the limit is {allowed}",
-    )
-  }
+  open_files.check(setup, paging) catch e { return io.report(2, "linkwatch: {e}") }
 
   Log.line("links to watch: {setup.sites.size}")
 
   (exit_code, _) = sockets.until_signal([:int, :term, :hup], watch.last_call * 2, () => {
     // The client would log each probe that fails, where the watch logs only the changes.
     with Http = client.new_pool(quiet: true), Outboxes = Mailroom.new(setup.sites) {
-      with Links = Roster.new(setup, Clock.now(), Clock.monotonic()) { watch.run(paging) }
+      with Links = Roster.new(setup, Clock.now(), Clock.monotonic()) {
+        _ = tasks.all(() => watch.run(paging), () => reload.at_each_signal(signals, paging))
+      }
 
       // Another Ctrl-C would kill the program before it had said what's unsent.
       sockets.ignore_signals([:int], () => report_unsent(watch.last_try(paging)))

@@ -829,6 +829,195 @@ test "whatever fails, an outage that outlasts its window is the last thing that 
   })
 }
 
+// ## Reloading
+
+// A file with README.md's damping numbers. `moved` is a link whose url leads to "elsewhere".
+data Draft {
+  names: List<Text> = ["leeds", "york"],
+  windows: List<Text> = [],
+  interval: Duration = 1s,
+  timeout: Duration = 500ms,
+  penalty: Int = 1000,
+  half_life: Duration = 15m,
+  suppress_above: Int = 2500,
+  resume_below: Int = 750,
+  moved: Text = "",
+}
+
+fn Draft.write(self) {
+  links = @names.map(name => {
+    peer = if name == @moved { "elsewhere" } else { name[..] }
+    json.object().put("name", name).put("url", "{peer_address(peer)}/health").finish()
+  })
+
+  probe = json.object().put("interval", "{@interval}").put("timeout", "{@timeout}").finish()
+  damping = json.object()
+    .put("penalty", @penalty)
+    .put("half_life", "{@half_life}")
+    .put("suppress_above", @suppress_above)
+    .put("resume_below", @resume_below)
+    .finish()
+  file = json.object().raw("probe", probe).raw("damping", damping).raw_list("links", links)
+  write_file("links.json", file.raw_list("windows", @windows).finish())
+}
+
+// Starts the watcher, and returns just before the first link's second turn.
+fn Draft.start(self) -> HostProcess {
+  @write()
+  watcher = start_command("links.json")
+  wait(@interval * 9 / 10)
+  watcher
+}
+
+fn Draft.reload(self, watcher: HostProcess) {
+  @write()
+  watcher.signal(:usr1)
+}
+
+// Suppresses a link that's probed each second, and leaves it down.
+fn suppress(name: Str) {
+  for response in [PeerResponse.down, :ok, :down] {
+    set_peer(name, response)
+    wait(1s)
+  }
+}
+
+const flapped = "up first_probe, down switched, up switched"
+
+test "reloading an unchanged file ten times a second sends nothing, and moves no probe" {
+  scene(() => {
+    watcher = Draft {}.start()
+    set_peer("leeds", :status(503))
+    suppress("york")
+    since = checkpoint()
+    for i in 0..100 {
+      if i % 10 == 0 {
+        set_peer("york", if i % 20 == 0 { :ok } else { :status(503) })
+      }
+
+      watcher.signal(:usr1)
+      wait(100ms)
+    }
+
+    expect since.outgoing_calls("POST").is_empty()
+    expect probe_times(since, each("leeds", "york")) == [0, 1, 2, 3, 4, 5, 6, 7, 8, 9]
+    expect watcher.stderr().count("reloaded: 0 added, 0 removed, 2 kept\n") == 100
+  })
+}
+
+test "a window that's added and then extended has one end" {
+  scene(() => {
+    watcher = Draft {}.start()
+    Draft { windows: [window(-1m, 5s)] }.reload(watcher)
+    wait(1s)
+    set_peer("leeds", :down)
+    wait(2s)
+    Draft { windows: [window(-63s, 7s)] }.reload(watcher)
+    wait(6.99s)
+    expect told("leeds") == "up first_probe"
+    wait(60ms)
+    expect told("leeds") == "up first_probe, down window_ended"
+    wait(10s)
+    expect told("leeds") == "up first_probe, down window_ended"
+  })
+}
+
+test "deleting a window reports its link's outage at once, though it stays suppressed" {
+  scene(() => {
+    watcher = Draft { windows: [window(4s, 1h, "york")] }.start()
+    suppress("york")
+    wait(2s)
+    Draft { interval: 1m }.reload(watcher)
+    wait(100ms)
+    expect told("york") == "{flapped}, down window_ended"
+
+    set_peer("york", :ok)
+    wait(3m)
+    expect told("york") == "{flapped}, down window_ended" and told("leeds") == "up first_probe"
+  })
+}
+
+test "a removed link is never probed again, and its notices are still delivered or listed" {
+  is_stopped = each(false, true)
+  scene(() => {
+    watcher = Draft {}.start()
+    since = checkpoint()
+    set_peer("pager", :status(503))
+    for response in [PeerResponse.down, :ok] {
+      set_peer("leeds", response)
+      wait(1s)
+    }
+
+    Draft { names: ["york", "hull"] }.reload(watcher)
+    removal = checkpoint()
+    wait(5s)
+    expect watcher.stderr().contains("reloaded: 1 added, 1 removed, 1 kept\n")
+    if is_stopped {
+      watcher.signal(:term)
+      expect watcher.wait_for_exit(5.5s) == 1
+      expect listed(watcher, "leeds") == ["down", "up"] and listed(watcher, "hull") == ["up"]
+    } else {
+      set_peer("pager", :ok)
+      wait(1m)
+      expect told("leeds") == flapped and told("hull") == "up first_probe"
+      expect Peers.notices.filter(notice => notice.link == "leeds")[1].id
+        == since.outgoing_calls("POST")[0].header("idempotency-key")
+    }
+
+    expect probe_times(removal, "leeds").is_empty()
+  })
+}
+
+test "a new half-life applies to what's left of a penalty" {
+  scene(() => {
+    draft = Draft { penalty: 4000, half_life: 10s }
+    watcher = draft.start()
+    set_peer("leeds", :down)
+    wait(10.1s)
+    Draft { ..draft, half_life: 20s }.reload(watcher)
+    wait(28.9s)
+    expect told("leeds") == "up first_probe"
+    wait(200ms)
+    expect told("leeds") == "up first_probe, down suppression_lifted"
+  })
+}
+
+test "no part of a refused file takes effect" {
+  scene(() => {
+    watcher = Draft {}.start()
+    Draft {
+      names: ["leeds", "york", "hull"],
+      windows: [window(-1m, 1h), window(-1m, 1h, "bath")],
+    }.reload(watcher)
+
+    wait(2s)
+    expect watcher.stderr().lines().last() is some(line)
+      and line.starts_with("reload refused: ")
+      and line.contains("bath")
+
+    set_peer("leeds", :down)
+    wait(1s)
+    expect told("leeds") == "up first_probe, down switched" and not Peers.probes.has("hull")
+    watcher.signal(:term)
+    expect watcher.wait_for_exit(500ms) == 0
+  })
+}
+
+test "a window that was already over sends nothing, and a new url keeps the link's state" {
+  scene(() => {
+    Draft {}.write()
+    set_peer("leeds", :down)
+    watcher = Draft {}.start()
+    windows: List<Text> = [window(-1m, -1ms)]
+    Draft { windows }.reload(watcher)
+    wait(3s)
+    expect told("leeds") == "down first_probe"
+    Draft { windows, moved: "leeds" }.reload(watcher)
+    wait(1s)
+    expect told("leeds") == "down first_probe, up switched"
+  })
+}
+
 // ## A stalled log
 
 // A scene's own standard error never stalls, so these tests run the program with this one.

@@ -5,7 +5,15 @@ import ./config { Site }
 import ./maintenance { Window }
 import ./notice { Notice }
 
-pub shared port Outboxes = Mailroom { reload, add, next_to_start, advance, windows, backlogs }
+pub shared port Outboxes = Mailroom {
+  reload,
+  add,
+  next_to_start,
+  advance,
+  windows,
+  count_removed,
+  backlogs,
+}
 
 // Woken when an outbox needs a task to deliver from it.
 pub const needs_sender = tasks.Notify.new()
@@ -57,6 +65,12 @@ fn Mailroom.advance(edit self, name: Str) -> Notice? {
 // Returns the windows that hold a link's notices.
 fn Mailroom.windows(self, name: Str) -> List<Window> {
   (@outboxes.get(name) else panic("an outbox stays while it has notices")).windows
+}
+
+// Counts the links that have notices, and aren't among `sites`.
+fn Mailroom.count_removed(self, sites: [Site]) -> Size {
+  names = Set.of(sites.map(site => site.name))
+  @outboxes.count((name, outbox) => not outbox.notices.is_empty() and not names.has(name))
 }
 
 // Returns each link's notices, in the file's order, and then those of links that were removed.

@@ -31,6 +31,8 @@ test "a removed link's notices keep its windows, until its name comes back" {
   for _ in 0..2 { mailroom.reload([site("york", hour(3))]) }
   expect mailroom.windows("leeds") == hour(1) and mailroom.windows("york") == hour(3)
   expect mailroom.backlogs() == [[], [down]]
+  expect mailroom.count_removed([site("hull")]) == 1
+    and mailroom.count_removed([site("leeds")]) == 0
 
   mailroom.reload([site("leeds", hour(4))])
   mailroom.add(up)

@@ -1,0 +1,53 @@
+// Reads the file again at each SIGUSR1, while the watch goes on.
+import cores
+import sockets
+import system
+import ./config { Config }
+import ./open_files
+import ./options
+import ./outbox { Outboxes }
+import ./pager { Pager }
+import ./roster { Links }
+import ./stop
+
+// Runs until it's canceled. A signal that comes during a reload is queued, and gets another.
+pub fn at_each_signal(signals: sockets.SignalQueue, pager: Pager) {
+  while signals.next() is not none {
+    reload(pager) catch e {
+      if not stop.is_due() { Log.line("reload refused: {e}") }
+    }
+  }
+}
+
+fn reload(pager: Pager) {
+  config = load() else return
+  if stop.is_due() { return }
+
+  // Nothing waits from here on, so the whole file takes effect together.
+  open_files.check(config, pager, removed: Outboxes.count_removed(config.sites))
+  Outboxes.reload(config.sites)
+  changes = Links.reload(config, Clock.now(), Clock.monotonic())
+  Log.line("reloaded: {changes.added} added, {changes.removed} removed, {changes.kept} kept")
+}
+
+// Other threads read and check the file, so that neither a slow disk nor a long file delays a
+// probe. Returns none if a stop cuts that short.
+fn load() -> Config? {
+  (file, warnings) = cores.without_blocking(() => {
+    var held = HeldLog {}
+    file = with Log = edit held { options.read_config() }
+    (file, held.lines)
+  })
+
+  for line in warnings { Log.line(system.unquoted_line(line)) }
+  cores.compute(() => file.check())
+}
+
+// Code that runs in cores.without_blocking may not use the log's queue.
+type HeldLog { lines: List<Text> = [] }
+
+HeldLog is Log {
+  fn line(edit self, line: LogLine) { @lines.push(line) }
+  fn record(edit self, record: system.LogRecord) { @lines.push(record.text()) }
+  fn is_enabled(self, _level: system.LogLevel) -> Bool { true }
+}
