@@ -40,10 +40,11 @@ fn main() -> u8 {
 
 // A scene's standard error can't stall, so some tests begin here, with a fake one.
 fn run_with_log() -> u8 {
-  // SIGUSR1 would kill the program if it weren't caught from first to last.
+  // SIGUSR1 would kill the program if it weren't caught from first to last. So this quits, and
+  // doesn't return, since Stet may go on to wait for a stalled log.
   sockets.receive_signals([:usr1], signals => {
     with log.Unwritten = log.Writer.new(), Log = log.Queued {} {
-      log.flush_during(() => run(signals))
+      tasks.quit(log.flush_during(() => run(signals)))
     }
   })
 }
