@@ -142,10 +142,11 @@ async def the_signal_does_nothing_at_any_point_of_a_stop(scene):
     await until("york's notice", 20, lambda: scene.told["york"])
     scene.watcher.terminate()
     deadline = time.monotonic() + 15
-    while scene.watcher.returncode is None and time.monotonic() < deadline:
-        os.kill(scene.watcher.pid, signal.SIGUSR1)
-        await asyncio.sleep(0.01)
-    assert scene.watcher.returncode == 0, scene.watcher.returncode
+    with contextlib.suppress(ProcessLookupError):
+        while scene.watcher.returncode is None and time.monotonic() < deadline:
+            os.kill(scene.watcher.pid, signal.SIGUSR1)
+            await asyncio.sleep(0.01)
+    assert await asyncio.wait_for(scene.watcher.wait(), 1) == 0, scene.watcher.returncode
     os.close(reader)
 
 
