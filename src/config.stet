@@ -91,10 +91,11 @@ pub fn File.check(self) -> Config {
 
   for window in @windows { window.check(names) }
 
+  bookings = @windows.map(entry => entry.booking())
   var sites = List<Site>()
   for link in @links {
     health_url = link.health_url()
-    sites.push(Site { name: link.name, health_url, windows: windows_of(link.name, @windows) })
+    sites.push(Site { name: link.name, health_url, windows: windows_of(link.name, bookings) })
   }
 
   Config {
@@ -132,12 +133,19 @@ fn WindowEntry.check(self, known: Set<Text>) {
   }
 }
 
-fn windows_of(name: Str, entries: [WindowEntry]) -> List<Window> {
-  claim are_windows_of(name, entries, result)
+// A window may name thousands of links, and a reload has a second to look each of them up.
+data Booking { window: Window, links: Set<Text>? }
 
-  entries
-    .filter(entry => entry.links is not some(names) or names.has(name))
-    .map(entry => Window { start: entry.start, end: entry.end })
+fn WindowEntry.booking(self) -> Booking {
+  Booking { window: Window { start: @start, end: @end }, links: @links.map(names => Set.of(names)) }
+}
+
+fn windows_of(name: Str, bookings: [Booking]) -> List<Window> {
+  bookings.filter_map(booking => if booking.links is not some(names) or names.has(name) {
+    booking.window
+  } else {
+    none
+  })
 }
 
 fn period(field: Str, text: Str) -> Period {
