@@ -5,7 +5,7 @@ import unix
 import server/scenarios {
   Behavior, Checkpoint, CommandResult, PeerResponse, FakeResponse, HostProcess, checkpoint,
   move_clock, set_peer_behavior, PeerRequest, Peers, peer_address, read_file, run_command, set_peer,
-  start_command, wait, write_file,
+  remove_file, start_command, wait, write_file,
 }
 
 with scenarios
@@ -831,7 +831,7 @@ test "whatever fails, an outage that outlasts its window is the last thing that 
 
 // ## Reloading
 
-// A file with README.md's damping numbers. `moved` is a link whose url leads to "elsewhere".
+// A file with README.md's damping numbers. `moved` has the links whose urls lead to "elsewhere".
 data Draft {
   names: List<Text> = ["leeds", "york"],
   windows: List<Text> = [],
@@ -841,12 +841,12 @@ data Draft {
   half_life: Duration = 15m,
   suppress_above: Int = 2500,
   resume_below: Int = 750,
-  moved: Text = "",
+  moved: List<Text> = [],
 }
 
 fn Draft.write(self) {
   links = @names.map(name => {
-    peer = if name == @moved { "elsewhere" } else { name[..] }
+    peer = if @moved.has(name) { "elsewhere" } else { name[..] }
     json.object().put("name", name).put("url", "{peer_address(peer)}/health").finish()
   })
 
@@ -1012,9 +1012,191 @@ test "a window that was already over sends nothing, and a new url keeps the link
     Draft { windows }.reload(watcher)
     wait(3s)
     expect told("leeds") == "down first_probe"
-    Draft { windows, moved: "leeds" }.reload(watcher)
+    Draft { windows, moved: ["leeds"] }.reload(watcher)
     wait(1s)
     expect told("leeds") == "down first_probe, up switched"
+  })
+}
+
+test "a file that's missing or half written is refused, and the next good one is taken" {
+  scene(() => {
+    watcher = Draft {}.start()
+    if each(true, false) {
+      write_file("links.json", `{"links": [`)
+    } else {
+      remove_file("links.json")
+    }
+
+    watcher.signal(:usr1)
+    wait(100ms)
+    expect watcher.stderr().count("reload refused: ") == 1
+    Draft { names: ["york"] }.reload(watcher)
+    wait(100ms)
+    expect watcher.stderr().ends_with("reloaded: 0 added, 1 removed, 1 kept\n")
+  })
+}
+
+test "however close two signals come, the file is read after the second" {
+  scene(() => {
+    watcher = Draft {}.start()
+    Draft { names: ["leeds"] }.reload(watcher)
+    wait(1ms * each(0..8))
+    Draft { names: ["hull"] }.reload(watcher)
+    wait(1s)
+    since = checkpoint()
+    wait(1s)
+    expect since.outgoing_calls("GET").map(call => call.peer) == ["hull"]
+  })
+}
+
+test "a signal during a stop does nothing" {
+  scene(() => {
+    watcher = Draft {}.start()
+    set_peer("pager", :stall)
+    set_peer("leeds", :down)
+    wait(1s)
+    watcher.signal(each(:term, :hup))
+    wait(each(0s, 1s))
+    Draft { names: ["hull"] }.reload(watcher)
+    expect watcher.wait_for_exit(5.5s) == 1
+    expect listed(watcher, "leeds") == ["down"] and not watcher.stderr().contains("reload")
+  })
+}
+
+test "a probe that's under way finishes and counts, and the next has the new url and timeout" {
+  scene(() => {
+    draft = Draft { interval: 10s, timeout: 3s }
+    watcher = draft.start()
+    set_peer("leeds", :stall)
+    wait(2s)
+    Draft { ..draft, timeout: 6s, moved: ["leeds"] }.reload(watcher)
+    set_peer("elsewhere", :slow(5s))
+    wait(2.1s)
+    expect told("leeds") == "up first_probe, down switched"
+    wait(12s)
+    expect told("leeds") == flapped
+  })
+}
+
+test "a removed link's probe is dropped, even if its name comes back at once" {
+  scene(() => {
+    draft = Draft { interval: 10s, timeout: 3s }
+    watcher = draft.start()
+    set_peer("leeds", :stall)
+    wait(2s)
+    Draft { ..draft, names: ["york"] }.reload(watcher)
+    wait(100ms)
+    Draft { ..draft, moved: ["leeds"] }.reload(watcher)
+    wait(25s)
+    expect told("leeds") == "up first_probe, up first_probe" and Peers.probes["elsewhere"] == 3
+  })
+}
+
+test "an outage is reported if a reload ends its window while a probe hangs" {
+  scene(() => {
+    draft = Draft { interval: 1m, timeout: 3s }
+    watcher = Draft { ..draft, windows: [window(10s, 1h)] }.start()
+    set_peer("leeds", :stall)
+    wait(7s)
+    draft.reload(watcher)
+    wait(5.1s)
+    expect told("leeds") == "up first_probe, down window_ended"
+  })
+}
+
+// Leaves leeds with a `down` that a window holds for `length`, though the pager works.
+fn hold_outage(length: Duration) -> HostProcess {
+  watcher = Draft {}.start()
+  set_peer("pager", :status(503))
+  set_peer("leeds", :down)
+  wait(200ms)
+  Draft { windows: [window(-1m, length)] }.reload(watcher)
+  wait(100ms)
+  set_peer("pager", :ok)
+  wait(5s)
+  expect told("leeds") == "up first_probe"
+  watcher
+}
+
+test "a new window holds a notice that's being retried, and deleting it lets that go" {
+  scene(() => {
+    Draft {}.reload(hold_outage(1h))
+    wait(1.1s)
+    expect told("leeds") == "up first_probe, down switched, down window_ended"
+  })
+}
+
+test "a removed link's notice is held by the window that it had" {
+  scene(() => {
+    Draft { names: ["york"] }.reload(hold_outage(1m))
+    wait(54s)
+    expect told("leeds") == "up first_probe"
+    wait(2.1s)
+    expect told("leeds") == "up first_probe, down switched"
+  })
+}
+
+test "if a name comes back, the new file's windows hold its old notices and then its new" {
+  scene(() => {
+    watcher = hold_outage(each(10s, 1h))
+    Draft { names: ["york"] }.reload(watcher)
+    wait(1s)
+    Draft { windows: [window(-1m, 1m)], moved: ["leeds"] }.reload(watcher)
+    wait(59s)
+    expect told("leeds") == "up first_probe"
+    wait(2.1s)
+    expect told("leeds") == "up first_probe, down switched, up window_ended"
+  })
+}
+
+test "a reload doesn't hurry a pager that asked to be left alone" {
+  scene(() => {
+    watcher = Draft {}.start()
+    since = checkpoint()
+    set_peer_behavior("pager", Behavior {
+      response: :status(429),
+      headers: [("retry-after", "120")],
+    })
+
+    set_peer("leeds", :down)
+    wait(1s)
+    Draft { timeout: 600ms }.reload(watcher)
+    wait(1m)
+    expect since.outgoing_calls("POST").size == 1
+  })
+}
+
+test "new damping numbers wait for the link's next switch, or its next probe" {
+  scene(() => {
+    watcher = Draft {}.start()
+    set_peer("leeds", :down)
+    wait(1s)
+    Draft { suppress_above: 900, resume_below: 100, penalty: 1 }.reload(watcher)
+    wait(3s)
+    expect not watcher.stderr().contains("suppressed")
+    set_peer("leeds", :ok)
+    wait(3s)
+    expect told("leeds") == "up first_probe, down switched"
+
+    Draft { resume_below: 1100 }.reload(watcher)
+    wait(1s)
+    expect told("leeds") == "up first_probe, down switched, up suppression_lifted"
+  })
+}
+
+test "whatever fails, an outage whose window a reload deletes is the last thing the team hears" {
+  scene(() => {
+    draft = Draft { interval: 10s }
+    var watcher = Draft { ..draft, windows: [window(-1m, 1h)] }.start()
+    set_peer("leeds", :down)
+    draft.reload(watcher)
+    wait(1ms)
+    simulate(() => wait(5s))
+
+    // A supervisor starts it again if it was killed.
+    if watcher.exit_code() is not none { watcher = start_command("links.json") }
+    wait(2m)
+    expect Peers.notices.last_where(notice => notice.link == "leeds")?.state == :down
   })
 }
 
@@ -1230,6 +1412,107 @@ test "whatever the sites and the pager do, the team hears what the model says, a
           rounds.get(round_at(time)) is not some(round) or not round.sites[at].is_maintenance
         })
       }
+    }
+  })
+}
+
+// ## Reloads against a model
+
+// Each round begins with a reload, which leaves a link out, or gives it a window or none, and a url
+// that's up or down. More reloads follow, of a file that's unchanged or refused.
+type Listing = absent | plain | in_window | after_window
+data LinkRound { listing: Listing, is_up: Bool }
+type Extra = unchanged | refused
+type Extras = List<(Extra, Milliseconds)> where it.size <= 3
+data ReloadRound { links: [LinkRound; 2], pager: Health, extras: Extras }
+type ReloadRounds = List<ReloadRound> where 1 <= it.size <= 12
+
+fn ReloadRound.draft(self, names: [Str]) -> Draft {
+  var draft = Draft { names: ["hull"], half_life: 1000h }
+  for at, name in names {
+    match @links[at].listing {
+      :absent => continue
+      :plain => {}
+      :in_window => draft.windows.push(window(-1h, 1h, name))
+      :after_window => draft.windows.push(window(-1h, -1ms, name))
+    }
+
+    draft.names.push(name)
+    if not @links[at].is_up { draft.moved.push(name) }
+  }
+
+  draft
+}
+
+// Returns the notices that the ticket calls for, if a third switch suppresses a link for good.
+fn expected_through_reloads(rounds: [LinkRound]) -> Text {
+  var notices = List<Text>(), last_told: Bool? = none, switches = 0
+  for n, round in rounds {
+    if round.listing is :absent { (last_told, switches) = (none, 0) }
+    if round.listing is :absent | :in_window { continue }
+
+    before = rounds.get(n - 1) else LinkRound { listing: :absent, is_up: true }
+    window_ended = before.listing is :in_window
+    if before.listing is :plain | :after_window and before.is_up != round.is_up { switches += 1 }
+    if (window_ended and not round.is_up) or (last_told != round.is_up and switches < 3) {
+      reason = if window_ended {
+        "window_ended"
+      } else if last_told is none {
+        "first_probe"
+      } else {
+        "switched"
+      }
+
+      notices.push("{if round.is_up { "up" } else { "down" }} {reason}")
+      last_told = round.is_up
+    }
+  }
+
+  notices.join(", ")
+}
+
+test "whatever is reloaded and whatever the pager does, each link's notices are the model's" (
+  story: ReloadRounds,
+) {
+  // In the end both links are back with no windows, and the pager works.
+  var ending = ReloadRound { ..story[story.size - 1], pager: :well }
+  for edit link in ending.links { link.listing = :plain }
+  rounds = story + [ending]
+  names: [Str] = ["leeds", "york"]
+
+  scene(() => {
+    _ = peer_address("elsewhere")
+    set_peer("elsewhere", :status(503), optional: true)
+    watcher = Draft { names: ["hull"] }.start()
+    for round in rounds {
+      set_peer("pager", round.pager.response)
+      draft = round.draft(names)
+      draft.reload(watcher)
+      wait(50ms)  // for the reload, and any call that was under way
+      since = checkpoint()
+      for (extra, pause) in round.extras {
+        if extra is :unchanged {
+          draft.reload(watcher)
+        } else {
+          Draft { penalty: 0 }.reload(watcher)
+        }
+
+        wait(Duration.from_ms(pause))
+      }
+
+      wait(1.1s)
+      for at, name in names {
+        if round.links[at].listing is :absent { expect probe_times(since, name).is_empty() }
+        if round.links[at].listing is :in_window {
+          expect not since.outgoing_calls("POST").any(call => call.contains(name))
+        }
+      }
+    }
+
+    wait(75s)
+    expect told("hull") == "up first_probe"
+    for at, name in names {
+      expect told(name) == expected_through_reloads(rounds.map(round => round.links[at]))
     }
   })
 }
