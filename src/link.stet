@@ -101,6 +101,7 @@ pub fn Link.observe(edit self, probe: Probe, policy: Policy) -> Reason? {
   claim @state == probe.state
   claim @calendar.latest == if in_window { :during } else { :clear }
   claim @calendar.windows == old @calendar.windows and @calendar.since == old @calendar.since
+  claim @calendar.owed_end == old @calendar.owed_end
 
   phase = @calendar.finish_probe(probe.finished)
   has_switched = @state is some(last) and last != probe.state
@@ -158,4 +159,37 @@ spec fn notice_from(link: Link, started: Moment, probe: Probe, policy: Policy) -
   var watched = link
   watched.start_probe(started)
   watched.observe(probe, policy)
+}
+
+// The same harm from a reload that ends a window, with or without a probe under way.
+pub proof fn no_reload_hides_an_outage(
+  link: Link,
+  windows: [Window],
+  before: Policy,
+  after: Policy,
+  now: Moment,
+  tick: MonotonicTime,
+  under_way: Probe,
+  started: Moment,
+  later: Probe,
+) {
+  require maintenance.covers(link.calendar.windows, now) and not maintenance.covers(windows, now)
+  require is_clear_outage(windows, started, later)
+
+  spec reloaded = after_reload(link, windows, before, after, now, tick)
+  claim notice_from(reloaded, started, later, after) == :window_ended
+  claim notice_from(after_probe(reloaded, under_way, after), started, later, after) == :window_ended
+}
+
+spec fn after_reload(
+  link: Link,
+  windows: [Window],
+  before: Policy,
+  after: Policy,
+  now: Moment,
+  tick: MonotonicTime,
+) -> Link {
+  var watched = link
+  watched.reload(windows, before, after, now, tick)
+  watched
 }

@@ -20,6 +20,17 @@ pub fn at_each_signal(signals: sockets.SignalQueue, pager: Pager) {
 }
 
 fn reload(pager: Pager) {
+  // A file that's refused changes nothing. Any other goes to both the outboxes and the roster.
+  claim if fails { Outboxes.reload never called and Links.reload never called }
+  claim Outboxes.reload.calls.size == Links.reload.calls.size
+  claim before Links.reload(taken, _, _) {
+    last load returned some(loaded)
+      and identical(taken, loaded)
+      and open_files.check returned _
+      and last Outboxes.reload(sites) returned _
+      and sites == taken.sites
+  }
+
   config = load() else return
   if stop.is_due() { return }
 

@@ -2,6 +2,7 @@
 // can see a change half made.
 import tasks
 import ./config { Config, Period, Site }
+import ./damping { Policy }
 import ./link { Link, Probe, Reason, State }
 import ./schedule { Place, Schedule }
 
@@ -21,6 +22,28 @@ pub type Roster {
   entries: Map<Text, Entry> = Map(),
   to_start: Deque<Key> = Deque(),  // the links that have no task to probe them yet
 }
+  // Each link has the address and the windows that the latest file gives it.
+  claim every name, entry in @entries {
+    any site in @config.sites { site.name == name and entry.follows(site) }
+  }
+
+spec fn Entry.follows(self, site: Site) -> Bool {
+  @url == site.health_url and @link.calendar.windows == site.windows
+}
+
+// Says whether this is what a reload from `before` to `after` should make of a link that it keeps.
+spec fn Entry.continues(
+  self,
+  kept: Entry,
+  before: Policy,
+  after: Policy,
+  now: Moment,
+  tick: MonotonicTime,
+) -> Bool {
+  var link = kept.link
+  link.reload(@link.calendar.windows, before, after, now, tick)
+  @generation == kept.generation and identical(@link, link)
+}
 
 pub fn Roster.new(config: Config, now: Moment, tick: MonotonicTime) -> Roster {
   var roster = Roster { config }
@@ -31,6 +54,8 @@ pub fn Roster.new(config: Config, now: Moment, tick: MonotonicTime) -> Roster {
 pub data Changes { added: Int, removed: Int, kept: Int }
 
 fn Roster.reload(edit self, config: Config, now: Moment, tick: MonotonicTime) -> Changes {
+  claim if config == old @config { identical(self, old self) } else { identical(@config, config) }
+
   if config == @config {
     return Changes { added: 0, removed: 0, kept: config.sites.size }
   }
@@ -41,39 +66,58 @@ fn Roster.reload(edit self, config: Config, now: Moment, tick: MonotonicTime) ->
 }
 
 fn Roster.adopt(edit self, config: Config, now: Moment, tick: MonotonicTime) -> Changes {
+  claim identical(@config, config)
+  claim every site in config.sites { @entries.has(site.name) }
+  claim every name, entry in @entries {
+    if (old @entries).get(name) is some(kept) {
+      entry.continues(kept, old @config.policy, config.policy, now, tick)
+    }
+  }
+
   @generation += 1
-  var entries = Map<Text, Entry>(), added = List<(Site, Place)>()
+  places = @places(config)
+  var entries = Map<Text, Entry>(), added = 0
   for at, site in config.sites {
-    place = Place.new(at, config.sites.size, config.interval)
     if @entries.get(site.name) is some(kept) {
       var entry = Entry { ..kept, url: site.health_url }
       entry.link.reload(site.windows, @config.policy, config.policy, now, tick)
-      entry.schedule.reload(config.interval, config.timeout, place, tick)
+      entry.schedule.reload(config.interval, config.timeout, places[at], tick)
       entries[site.name] = entry
     } else {
-      added.push((site, place))
+      entries[site.name] = Entry {
+        generation: @generation,
+        url: site.health_url,
+        link: Link.new(site.windows, now),
+        schedule: Schedule.new(config.interval, config.timeout, places[at], tick),
+      }
+
+      @to_start.push_back(Key { name: site.name, generation: @generation })
+      added += 1
     }
   }
 
-  changes = Changes { added: added.size, removed: @entries.size - entries.size, kept: entries.size }
-
-  // New links are spread across the interval among themselves, but follow a window's end in the
-  // file's order.
-  for at, (site, in_file) in added {
-    place = Place { ..in_file, offset: Place.new(at, added.size, config.interval).offset }
-    entries[site.name] = Entry {
-      generation: @generation,
-      url: site.health_url,
-      link: Link.new(site.windows, now),
-      schedule: Schedule.new(config.interval, config.timeout, place, tick),
-    }
-
-    @to_start.push_back(Key { name: site.name, generation: @generation })
-  }
-
+  kept = config.sites.size - added
+  changes = Changes { added, removed: @entries.size - kept, kept }
   @entries = entries
   @config = config
   changes
+}
+
+// Places a new file's links in its order, but spreads the added ones' turns among themselves.
+fn Roster.places(self, config: Config) -> List<Place> {
+  claim result.size == config.sites.size
+
+  var places = List<Place>(), added = List<Size>()
+  for at, site in config.sites {
+    places.push(Place.new(at, config.sites.size, config.interval))
+    if not @entries.has(site.name) { added.push(at) }
+  }
+
+  for nth, at in added {
+    places[at].offset = Place.new(nth, added.size, config.interval).offset
+  }
+
+  places
 }
 
 fn Roster.next_to_start(edit self) -> Key? { @to_start.pop_front() }
@@ -88,6 +132,11 @@ fn Roster.has(self, key: Key) -> Bool { @find(key) is not none }
 
 // Returns how long to wait for a link's next probe.
 fn Roster.pause(self, key: Key, now: Moment, tick: MonotonicTime) -> Duration? {
+  claim match @find(key) {
+    none => result is none
+    some(entry) => result == entry.schedule.pause(entry.link.calendar, now, tick)
+  }
+
   entry = try @find(key)
   entry.schedule.pause(entry.link.calendar, now, tick)
 }
@@ -95,6 +144,12 @@ fn Roster.pause(self, key: Key, now: Moment, tick: MonotonicTime) -> Duration? {
 pub data Target { url: Url, timeout: Period }
 
 fn Roster.start_probe(edit self, key: Key, now: Moment, tick: MonotonicTime) -> Target? {
+  claim match (old self).find(key) {
+    none => result is none
+    some(entry) => result == Target { url: entry.url, timeout: @config.timeout }
+      and Link.start_probe(_, now) called
+  }
+
   timeout = @config.timeout
   edit entry = @find(key) else return none
   entry.link.start_probe(now)
@@ -106,6 +161,19 @@ fn Roster.start_probe(edit self, key: Key, now: Moment, tick: MonotonicTime) -> 
 pub data Verdict { reason: Reason?, last_state: State?, was_suppressed: Bool, is_suppressed: Bool }
 
 fn Roster.observe(edit self, key: Key, probe: Probe) -> Verdict? {
+  claim (result is none) == ((old self).find(key) is none)
+  claim before Link.observe(link, judged, numbers) {
+    (old self).find(key) is some(entry)
+      and identical(link, entry.link)
+      and judged == probe
+      and numbers == old @config.policy
+  }
+
+  claim Link.observe.calls.size <= 1
+  claim if result is some(verdict) {
+    last Link.observe returned reason and verdict.reason == reason
+  }
+
   policy = @config.policy
   edit entry = @find(key) else return none
   (last_state, was_suppressed) = (entry.link.state, entry.link.damper.is_suppressed)

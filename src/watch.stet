@@ -34,6 +34,15 @@ pub fn last_try(pager: Pager) -> List<Notice> {
 
 // Delivers an outbox's notices, until it's empty or the watch stops.
 fn send_from(first: Notice, pager: Pager) {
+  // A notice leaves its outbox only once the pager has taken it.
+  claim before Outboxes.advance(name) {
+    last Pager.deliver(_, taken) returned true
+      and name == taken.link
+      and delivered_count() == Outboxes.advance.calls.size + 1
+  }
+
+  claim Pager.deliver returned false or Outboxes.advance returned none
+
   var notice = first
   while pager.deliver(notice) { notice = Outboxes.advance(notice.link) else return }
 }
@@ -101,6 +110,8 @@ fn probe_until_stopped(key: Key) {
       )
   }
 
+  claim before stop.sleep(_) { Outboxes.add.calls.size == Notice.new.calls.size }
+  claim before Outboxes.add(added) { last Notice.new returned made and added == made }
   claim before Notice.new(about, state, reason, at) {
     last Links.observe(_, probe) returned some(verdict)
       and verdict.reason == reason
