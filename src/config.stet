@@ -38,11 +38,39 @@ data DampingEntry is Json {
 } where resume_below < suppress_above, "resume_below must be less than suppress_above"
 
 type Name = Text where not it.is_blank(), "can't be blank"
-data LinkEntry is Json { name: Name, url: Setting }
+data LinkEntry is Json { name: Name, url: Text }
 
 // A window with no `links` is for all of them.
 data WindowEntry is Json { start: Moment, end: Moment, links: List<Text>? = none }
   where start < end, "a window must end after it starts"
+
+// A file, and those of its urls that the program may now connect to.
+pub data Loaded { file: File, allowed: Map<Text, Setting> }
+
+const longest_turn = 5ms
+
+// Call this inside settings.load. Stet takes about 1 ms to allow each new url once it has
+// thousands, and probes would time out meanwhile. Nothing here may wait but a call on a file, so
+// with `takes_turns` it makes one now and then, just to let them run.
+pub fn read(path: Path, takes_turns: Bool) -> Loaded {
+  file = settings.read_json<File>(path)
+  var allowed = Map<Text, Setting>(), turn_began = Clock.monotonic()
+  for link in file.links {
+    if Setting.read(link.url) is some(address) { allowed[link.url] = address }
+    if takes_turns and Clock.monotonic() - turn_began > longest_turn {
+      // It's meant to be too large, and may have been replaced. The other reasons are a stop's.
+      _ = settings.read_file(path, max_bytes: 0) catch e {
+        if e.reason is :canceled | :other { fail e }
+      }
+
+      turn_began = Clock.monotonic()
+    }
+  }
+
+  Loaded { file, allowed }
+}
+
+pub fn Loaded.check(self) -> Config { @file.check(@allowed) }
 
 // Says whether `windows` has every entry that's for the named link, and nothing else.
 spec fn are_windows_of(name: Str, entries: [WindowEntry], windows: [Window]) -> Bool {
@@ -68,7 +96,7 @@ spec fn WindowEntry.has_times_of(self, window: Window) -> Bool {
   window.start == @start and window.end == @end
 }
 
-pub fn File.check(self) -> Config {
+fn File.check(self, allowed: Map<Text, Setting>) -> Config {
   // Every link in the file is watched, with its own windows and no other's.
   claim if succeeds {
     result.sites.size == @links.size and every at, site in result.sites {
@@ -94,7 +122,7 @@ pub fn File.check(self) -> Config {
   bookings = @windows.map(entry => entry.booking())
   var sites = List<Site>()
   for link in @links {
-    health_url = link.health_url()
+    health_url = link.health_url(allowed)
     sites.push(Site { name: link.name, health_url, windows: windows_of(link.name, bookings) })
   }
 
@@ -112,8 +140,8 @@ pub fn File.check(self) -> Config {
 }
 
 // The client won't send to every URL that parses, and such a link would always look down.
-fn LinkEntry.health_url(self) -> Url {
-  url = settings.parse_url(@url)
+fn LinkEntry.health_url(self, allowed: Map<Text, Setting>) -> Url {
+  url = (if allowed.get(@url) is some(address) { settings.parse_url(address) } else { none })
     else fail Invalid { reason: "the url of {@name} must be an http or https address" }
   _ = web.site(url) catch e {
     fail Invalid { reason: "the url of {@name} can't be probed: {e}" }

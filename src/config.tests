@@ -19,39 +19,39 @@ const example = """
 
 with Fs, Disk, FileInfo, FileControl = FakeDisk.new()
 
-fn read(text: Str) -> Config {
+fn load(text: Str) -> Config {
   Fs.files["links.json"] = copy text.bytes
-  settings.load(() => settings.read_json<File>("links.json")).check()
+  settings.load(() => read("links.json", takes_turns: false)).check()
 }
 
 // Returns the complaint about the example with one part of it replaced.
 fn complaint(part: Str, replacement: Str) -> Text {
-  _ = read(example.replace(part, replacement)) catch e { return "{e}" }
+  _ = load(example.replace(part, replacement)) catch e { return "{e}" }
   "accepted"
 }
 
 test "the numbers are read, and a timeout that's left out is 3 s" {
-  config = read(example)
+  config = load(example)
   expect config.interval == 30s and config.timeout == 3s
   expect config.policy
     == Policy { penalty: 1000, half_life: 15m, suppress_above: 2000, resume_below: 750 }
 }
 
 test "a window is for the links that it names, or else for all" {
-  sites = read(example).sites
+  sites = load(example).sites
   expect sites.map(site => site.name) == ["leeds", "york"]
   expect sites[0].windows.map(window => "{window.end}") == ["2027-03-02T02:00:00.000Z"]
   expect sites[1].windows.map(window => window.end - window.start) == [1h, 2h]
 }
 
 test "a timeout that's given is used" {
-  expect read(example.replace(`"30s"`, `"30s", "timeout": "7s"`)).timeout == 7s
+  expect load(example.replace(`"30s"`, `"30s", "timeout": "7s"`)).timeout == 7s
 }
 
 test "a window may name several links, and a link may have many windows" {
   extra =
     `{"start": "2027-03-03T01:00:00Z", "end": "2027-03-03T04:00:00Z", "links": ["york", "leeds"]}`
-  sites = read(example.replace(`"windows": [`, `"windows": [` + extra + ",")).sites
+  sites = load(example.replace(`"windows": [`, `"windows": [` + extra + ",")).sites
   expect sites[0].windows.map(window => window.end - window.start) == [3h, 2h]
   expect sites[1].windows.map(window => window.end - window.start) == [3h, 1h, 2h]
 }
@@ -112,5 +112,5 @@ test "a misspelled field is refused, so it can't widen a window to every link" {
 
 test "a file with no links is refused" {
   (before, _) = example.cut_text(`"links"`)
-  expect read(before + `"links": []}`) fails Invalid { .. }
+  expect load(before + `"links": []}`) fails Invalid { .. }
 }

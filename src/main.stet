@@ -51,15 +51,14 @@ fn run_with_log() -> u8 {
 
 fn run(signals: sockets.SignalQueue) -> u8 {
   options = cli.read<Options>("linkwatch") catch e { return cli.report(e) }
-  file = read_config() catch e { return io.report(2, "linkwatch: {e}") }
-  setup = file.check() catch e { return io.report(2, "linkwatch: {e}") }
+  loaded = read_config() catch e { return io.report(2, "linkwatch: {e}") }
+  setup = loaded.check() catch e { return io.report(2, "linkwatch: {e}") }
   if options.check {
-    Console.print("ok: links {file.links.size}, windows {file.windows.size}")
+    Console.print("ok: links {loaded.file.links.size}, windows {loaded.file.windows.size}")
     return 0
   }
 
   paging = pager.from_env() catch e { return io.report(2, "linkwatch: {e}") }
-
   open_files.check(setup, paging) catch e { return io.report(2, "linkwatch: {e}") }
 
   Log.line("links to watch: {setup.sites.size}")

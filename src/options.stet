@@ -11,6 +11,11 @@ pub data Options {
 
 pub Options is cli.Cli { config as "CONFIG" }
 
-pub fn read_config() -> config.File {
-  settings.load(() => settings.read_json<config.File>(cli.given<Options>().config.path()))
+pub fn read_config() -> config.Loaded {
+  settings.load(() => config.read(cli.given<Options>().config.path(), takes_turns: false))
+}
+
+// Call this inside cores.without_blocking, so that other tasks run meanwhile.
+pub fn reread_config() -> config.Loaded {
+  settings.load(() => config.read(cli.given<Options>().config.path(), takes_turns: true))
 }

@@ -41,17 +41,17 @@ fn reload(pager: Pager) {
   Log.line("reloaded: {changes.added} added, {changes.removed} removed, {changes.kept} kept")
 }
 
-// Other threads read and check the file, so that neither a slow disk nor a long file delays a
-// probe. Returns none if a stop cuts that short.
+// Other tasks run meanwhile, so that neither a slow disk nor a long file holds up the probes. If a
+// stop cuts it short, it fails or returns none.
 fn load() -> Config? {
-  (file, warnings) = cores.without_blocking(() => {
+  (loaded, warnings) = cores.without_blocking(() => {
     var held = HeldLog {}
-    file = with Log = edit held { options.read_config() }
-    (file, held.lines)
+    read = with Log = edit held { options.reread_config() }
+    (read, held.lines)
   })
 
   for line in warnings { Log.line(system.unquoted_line(line)) }
-  cores.compute(() => file.check())
+  cores.compute(() => loaded.check())
 }
 
 // Code that runs in cores.without_blocking may not use the log's queue.

@@ -122,6 +122,21 @@ async def a_read_that_hangs_holds_up_no_probe_or_stop(scene):
     assert scene.answers.empty()
 
 
+async def thousands_of_new_urls_hold_up_no_probe_or_stop(scene):
+    scene.save(["leeds"], interval="100ms")
+    await scene.start()
+    scene.save([f"new{i}" for i in range(6000)], interval="0s")
+    assert (await scene.reload(within=60)).startswith('reload refused: "probe.interval"')
+    times = scene.probes["leeds"] + [time.monotonic()]
+    assert max(after - before for before, after in zip(times, times[1:])) < 1
+
+    scene.save([f"newer{i}" for i in range(6000)], interval="0s")
+    scene.watcher.send_signal(signal.SIGUSR1)
+    await asyncio.sleep(0.3)
+    scene.watcher.terminate()
+    assert await asyncio.wait_for(scene.watcher.wait(), 2) == 0
+
+
 async def the_signal_does_nothing_at_any_point_of_a_stop(scene):
     # With a stalled log and a name that doesn't resolve, Stet itself waits after main has returned.
     reader, writer = os.pipe()
@@ -189,6 +204,7 @@ async def main():
         a_new_file_may_name_a_new_host_and_end_a_window,
         a_reload_counts_open_files,
         a_read_that_hangs_holds_up_no_probe_or_stop,
+        thousands_of_new_urls_hold_up_no_probe_or_stop,
         the_signal_does_nothing_at_any_point_of_a_stop,
     ]))
 
