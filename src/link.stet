@@ -30,6 +30,12 @@ pub fn Link.new(windows: [Window], now: Moment) -> Link {
   Link { damper: Damper.new(), calendar: Calendar.new(windows, now) }
 }
 
+spec fn calendar_after(calendar: Calendar, windows: [Window], now: Moment) -> Calendar {
+  var changed = calendar
+  changed.reload(windows, now)
+  changed
+}
+
 // Takes a new file's windows, and its damping numbers, which were `before` and are now `after`.
 pub fn Link.reload(
   edit self,
@@ -42,6 +48,13 @@ pub fn Link.reload(
   claim @state == old @state and @told == old @told
   claim @damper.is_suppressed == old @damper.is_suppressed
   claim @calendar.windows == windows
+  claim @calendar == calendar_after(old @calendar, windows, now)
+
+  claim if after.half_life == before.half_life {
+    identical(@damper, old @damper)
+  } else {
+    @damper.as_of == tick and identical(@damper.last_penalty, (old @damper).penalty(before, tick))
+  }
 
   @calendar.reload(windows, now)
   @damper.reload(before, after, tick)
