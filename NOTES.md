@@ -1,32 +1,36 @@
 # Notes
 
 ## Open questions
-- Should a reload count the open files of removed links? The ticket says to check the file as at startup. But a removed link that has unsent notices may still have a post hanging, which could take the socket that a healthy link's probe needs (rule 6). So each one counts for one post, and close to the limit, while the pager is failing, a reload can refuse a file that a restart would accept.
+- What should happen to a link that's failing as its window ends, but hasn't yet failed `down_after` probes? The ticket doesn't say. Paging at once would break rule 12, and treating the later switch like any other would hide the outage of a suppressed link (rules 1 and 11). So the window's report waits for that run of failures. If it reaches `down_after`, we get `down`, `window_ended`, even if the link is suppressed, and there's no penalty. If a probe succeeds first, nobody is paged.
 
 ## Rules that must always hold
-1. If a link is still down when its maintenance window ends, we're told, even if it's suppressed.
+1. If a link is still down when its maintenance window ends, we're told, even if it's suppressed. So too if it's failing then, and goes on failing until it's down.
 2. During its maintenance window, a link sends us nothing and earns no penalty. The one exception is a post that was under way when a reload added or moved the window, which may finish.
 3. A flapping link goes quiet once its penalty is above the upper threshold, and stays quiet until it's below the lower one. After a reload, a new upper threshold waits for the link's next switch that earns a penalty, and a new lower one for its next probe.
-4. Unless a link is suppressed or in a window, the last thing we were told about it is what its last probe found.
+4. Unless a link is suppressed or in a window, the last thing we were told about it is its state.
 5. A failing pager doesn't lose, repeat or reorder a link's notices. If the watcher stops with one unsent, it says so.
 6. A hung probe never delays another link, or a stop. Stopping never makes a link look down.
 7. Whatever happens to standard error, every link is probed and paged on time, and a stop finishes.
 8. While standard error is being read, each log line is either written once, in order, or counted as dropped.
 9. Reloading a refused or unchanged file, however often, changes nothing that we're told and delays no probe.
 10. No reload loses, repeats or reorders a link's notices.
-11. A link that's still down when a reload ends its window is reported, even if it's suppressed.
+11. A link that's still down when a reload ends its window is reported, even if it's suppressed. So is one that's failing then, and goes on failing until it's down.
+12. A link that never fails `down_after` probes in a row never pages us, and earns no penalty.
+13. With `down_after` left out, or 1, each probe decides its link's state, and everything is as it was before there was a `down_after`.
 
 ## Other rules
-- One probe decides a link's state. Its first state isn't a switch, and earns no penalty.
+- A link goes down at the failure that makes `down_after` in a row, and one good probe makes it up. A new link has no state until one of those. Its first state isn't a switch, and earns no penalty.
+- Failures count, and are logged, in a window and while suppressed too. Neither edge of a window starts the count again, and the probe for a window's end counts like any other.
+- A failure that leaves a link up still ends a window or lifts a suppression. So it sends `up` if that isn't what we were last told.
 - Each link's first state is sent at startup, even if it's up, since nothing is saved between runs.
-- A fault at this end counts as down, except a lack of sockets. So a dead name server pages for every link that has a name, and missing root certificates for every https link.
+- A fault at this end counts as a failure, except a lack of sockets. So a dead name server pages for every link that has a name, and missing root certificates for every https link.
 - The switch that begins suppression isn't sent, so the last notice may say "up" while a suppressed link is down. The penalty has no ceiling, so the worse a link flaps, the longer that lasts.
 - The links' probes are spread evenly across the interval, so the last link's first probe is almost one interval after the start.
 - Links are probed during their windows too, and once more as each window ends. Those probes are 5 ms apart, in the file's order, or closer if that would take over an interval. So the 200th link's is 1 s after the end, and an outage that's over by then isn't reported. A probe that might still be hanging at a window's end is put off until then.
 - A window includes its start, and not its end. Windows that touch or overlap count as one.
-- Two windows also count as one if no probe fits between them. So a link that hangs through a gap of a few seconds is only reported if it's still down after the second.
+- Two windows also count as one if no probe fits between them. So a link that hangs through a gap of a few seconds is only reported if it's still down after the second. So is one that's failing as the first ends, but isn't down until the second has begun.
 - An outage is reported again when its window ends, even if it was reported before the window.
-- A probe that begins or finishes in a window is in it. A switch that the first probe after a window finds earns no penalty.
+- A probe that begins or finishes in a window is in it. A switch that the first probe after a window finds earns no penalty, and nor does one at the end of a run of failures that includes that probe.
 - Penalties go on decaying during a window. Setting the date doesn't change them, and a restart forgets them.
 - If a link's state changed during a window and it isn't suppressed, the new state is sent when the window ends, even if it's up.
 - A notice is retried for as long as the watcher runs, whatever the pager answers, and the link's later notices wait behind it in memory. Each try has 10 s, or until the link's next window begins if that's sooner. The delay doubles from 1 s to 1 minute, less some jitter, and a Retry-After is obeyed up to 10 minutes, except by the last try at a stop.
@@ -36,10 +40,12 @@
 - A notice that's held by a window isn't sent at a stop, and is listed as unsent.
 - If the log's reader has gone or its disk is full, lines wait and are dropped as in a stall, and come out if that's mended. An exit doesn't wait for it. A line that a full disk cut short is written again whole, straight after the part that fitted.
 - The reason for not starting also waits 5 s at most for a stalled log.
-- If this machine has no socket for a probe, that's logged and the link keeps its state. The watcher doesn't start unless it may open 64 files, and enough for each link to have a probe and a post hanging. Each of those takes one file if its host is a numeric address, and five if it's a name.
+- If this machine has no socket for a probe, that's logged and the link keeps its state and its count of failures. The watcher doesn't start unless it may open 64 files, and enough for each link to have a probe and a post hanging. Each of those takes one file if its host is a numeric address, and five if it's a name.
+- A reload's check of open files also counts one post for each removed link that has unsent notices. So close to the limit, while the pager is failing, it can refuse a file that a restart would accept.
 - The config is refused if it has an unknown field, no links, two links with one name, a `url` that can't be sent (as with `..` in its path), or a window that names no link or an unknown one. Its numbers and times must be above 0, and `resume_below` must be under `suppress_above`.
 - A reload takes effect all at once, when its file has been read and checked. A signal that comes during startup is acted on once the watch has begun. A read that hangs, as on a dead mount, holds up later reloads, but not the watch or a stop.
-- A link that a reload keeps has the same state, last notice, penalty, suppression and unsent notices, even with a new url. A probe that's under way keeps its url and timeout, and is judged by the new damping numbers.
+- A link that a reload keeps has the same state, count of failures, last notice, penalty, suppression and unsent notices, even with a new url. A probe that's under way keeps its url and timeout, and is judged by the new damping numbers and `down_after`.
+- A new `down_after` changes no link's state by itself. If a link's count has already reached it, the next failure makes it down, and a link that's down stays down until a probe succeeds.
 - A kept link keeps its turns, unless the interval changes. Then its next turn is where its place in the new file would put it at startup. The added links are spread across one interval among themselves, so the first of them is probed at once. Probes at a window's end go in the new file's order.
 - Removing a link drops any probe that's under way, and sends nothing. Its unsent notices are held by the windows that it had, including those yet to begin. If its name comes back, it's a new link whose notices queue behind those, and the new file's windows hold them all.
 - The old file's windows count up to a reload, and the new file's from then on. So a window that no longer covers a link ends at the reload, one that's extended has no end at its old time, and adding or deleting one that's over changes nothing.
