@@ -14,8 +14,12 @@ pub Reason is Json
 // Windows go by the wall clock. Penalties go by `tick`, so that setting the date can't change them.
 pub data Probe { state: State, finished: Moment, tick: MonotonicTime }
 
+// How many probes in a row must fail before a link is down.
+pub type DownAfter = Int where it >= 1, "must be at least 1"
+
 pub type Link {
-  pub readonly state: State? = none,  // what the last probe found
+  pub readonly state: State? = none,  // none until a probe succeeds, or enough have failed
+  pub readonly failures: Int = 0,     // how many probes have failed since one succeeded
   pub readonly told: State? = none,   // what the last notice said
   pub readonly damper: Damper,
   pub readonly calendar: Calendar,
@@ -23,7 +27,7 @@ pub type Link {
 
 pub fn Link.new(windows: [Window], now: Moment) -> Link {
   // The team knows nothing yet, so the first state is news, and nothing is held against the link.
-  claim result.state is none and result.told is none
+  claim result.state is none and result.told is none and result.failures == 0
   claim result.damper.last_penalty == 0.0 and not result.damper.is_suppressed
   claim result.calendar == Calendar.new(windows, now)
 
@@ -45,7 +49,7 @@ pub fn Link.reload(
   now: Moment,
   tick: MonotonicTime,
 ) {
-  claim @state == old @state and @told == old @told
+  claim @state == old @state and @told == old @told and @failures == old @failures
   claim @damper.is_suppressed == old @damper.is_suppressed
   claim @calendar.windows == windows
   claim @calendar == calendar_after(old @calendar, windows, now)
@@ -67,14 +71,22 @@ spec fn is_in_window(link: Link, probe: Probe) -> Bool {
     or any window in link.calendar.windows { window.start <= probe.finished < window.end }
 }
 
-// Takes in the probe that was last started. If the team has to be told the state that it found,
-// this returns why.
-pub fn Link.observe(edit self, probe: Probe, policy: Policy) -> Reason? {
+// Takes in the probe that was last started. If the team has to be told the link's state, this
+// returns why.
+pub fn Link.observe(edit self, probe: Probe, policy: Policy, down_after: DownAfter) -> Reason? {
   spec in_window = is_in_window(old self, probe)
   spec after_window = not in_window and old @calendar.latest is :ended
-  spec outlasted = after_window and probe.state is :down
-  spec earns =
-    not in_window and not after_window and (old @state) is some(last) and last != probe.state
+  spec decides = probe.state is :up or old @failures + 1 >= down_after
+  spec outlasted = after_window and probe.state is :down and (decides or old @state == :down)
+  spec earns = decides
+    and not in_window
+    and not after_window
+    and (old @state) is some(last)
+    and last != probe.state
+
+  // One good probe makes a link up. It keeps its state until `down_after` in a row have failed.
+  claim @failures == if probe.state is :up { 0 } else { old @failures + 1 }
+  claim if decides { @state == probe.state } else { @state == old @state }
 
   // An outage that outlasts a window is reported, whatever else holds.
   claim if outlasted { result == :window_ended }
@@ -83,9 +95,9 @@ pub fn Link.observe(edit self, probe: Probe, policy: Policy) -> Reason? {
   claim if in_window or (@damper.is_suppressed and not outlasted) { result is none }
 
   // Otherwise the team is never left with a wrong state, and isn't told what it already knows.
-  claim if not in_window and not @damper.is_suppressed { @told == probe.state }
-  claim if old @told == probe.state and not outlasted { result is none }
-  claim @told == if result is none { old @told } else { probe.state }
+  claim if not in_window and not @damper.is_suppressed { @state is none or @told == @state }
+  claim if @state is none or (old @told == @state and not outlasted) { result is none }
+  claim @told == if result is none { old @told } else { @state }
 
   // The reason is true.
   claim (result == :window_ended) == (result is not none and after_window)
@@ -111,24 +123,25 @@ pub fn Link.observe(edit self, probe: Probe, policy: Policy) -> Reason? {
         and not ((old @damper).penalty(policy, probe.tick) < F64(policy.resume_below))))
 
   // The next probe is judged against this one.
-  claim @state == probe.state
   claim @calendar.latest == if in_window { :during } else { :clear }
   claim @calendar.windows == old @calendar.windows and @calendar.since == old @calendar.since
   claim @calendar.owed_end == old @calendar.owed_end
 
   phase = @calendar.finish_probe(probe.finished)
-  has_switched = @state is some(last) and last != probe.state
-  was_suppressed = @damper.is_suppressed
-  @state = probe.state
+  (last_state, was_suppressed) = (@state, @damper.is_suppressed)
+  @failures = if probe.state is :up { 0 } else { @failures + 1 }
+  if probe.state is :up or @failures >= down_after { @state = probe.state }
+  has_switched = last_state is not none and @state != last_state
 
   // A switch that's found as a window ends happened during it, so it's free too.
   @damper.cool(policy, probe.tick)
   if has_switched and phase is :clear { @damper.penalize(policy, probe.tick) }
 
-  is_news = not @damper.is_suppressed and @told != probe.state
+  state = try @state
+  is_news = not @damper.is_suppressed and @told != state
   reason: Reason = match phase {
     :during => return none
-    :ended if probe.state is :down or is_news => :window_ended
+    :ended if state is :down or is_news => :window_ended
     :ended | :clear if not is_news => return none
     else => if @told is none {
       :first_probe
@@ -139,7 +152,7 @@ pub fn Link.observe(edit self, probe: Probe, policy: Policy) -> Reason? {
     }
   }
 
-  @told = probe.state
+  @told = state
   reason
 }
 
@@ -164,14 +177,14 @@ spec fn is_clear_outage(windows: [Window], started: Moment, probe: Probe) -> Boo
 
 spec fn after_probe(link: Link, probe: Probe, policy: Policy) -> Link {
   var watched = link
-  _ = watched.observe(probe, policy)
+  _ = watched.observe(probe, policy, 1)
   watched
 }
 
 spec fn notice_from(link: Link, started: Moment, probe: Probe, policy: Policy) -> Reason? {
   var watched = link
   watched.start_probe(started)
-  watched.observe(probe, policy)
+  watched.observe(probe, policy, 1)
 }
 
 // The same harm from a reload that ends a window, with or without a probe under way.

@@ -4,20 +4,21 @@ fn minute(n: Int) -> Moment { Moment.epoch() + 1m * n }
 
 fn between(start: Int, end: Int) -> Window { Window { start: minute(start), end: minute(end) } }
 
-fn Link.probe(edit self, started: Moment, probe: Probe) -> Reason? {
+fn Link.probe(edit self, started: Moment, probe: Probe, down_after: DownAfter = 1) -> Reason? {
   @start_probe(started)
-  @observe(probe, policy)
+  @observe(probe, policy, down_after)
 }
 
 // Probes once a minute, from minute 0. In `history`, ^ is up and _ is down.
-fn notices(history: Str, windows: [Window] = []) -> Text {
+fn notices(history: Str, windows: [Window] = [], down_after: DownAfter = 1) -> Text {
   var link = Link.new(windows, minute(0)), sent = List<Text>()
   start = Clock.monotonic()
   for at, mark in history.bytes {
     state: State = if mark == '^' { :up } else { :down }
     probe = Probe { state, finished: minute(at), tick: start + 1m * at }
-    if link.probe(minute(at), probe) is some(reason) {
-      sent.push("{at} {state.name} {reason.name}")
+    if link.probe(minute(at), probe, down_after) is some(reason) {
+      told = link.told else panic("a notice has a state")
+      sent.push("{at} {told.name} {reason.name}")
     }
   }
 
@@ -80,6 +81,30 @@ test "a clock that steps back over a window's end during a probe doesn't lose th
   expect link.probe(minute(0), Probe { ..stepped, finished: minute(0) }) == :first_probe
   expect link.probe(minute(5), stepped) is none
   expect link.probe(minute(6), Probe { ..stepped, finished: minute(6) }) == :window_ended
+}
+
+// ## Several failures in a row
+
+test "a link goes down at the failure that reaches down_after, and one good probe makes it up" {
+  expect notices("^______^", down_after: 3) == "0 up first_probe, 3 down switched, 7 up switched"
+}
+
+test "fewer failures than that send nothing and earn nothing, however often they come" {
+  // With any penalty from those, the second of these switches would be suppressed.
+  expect notices("^__".repeat(50) + "_^", down_after: 3)
+    == "0 up first_probe, 150 down switched, 151 up switched"
+}
+
+test "a new link sends nothing until a probe succeeds, or enough have failed" {
+  expect notices("__", down_after: 3) == ""
+  expect notices("__^", down_after: 3) == "2 up first_probe"
+  expect notices("____", down_after: 3) == "2 down first_probe"
+}
+
+test "suppression lifts at a failure too, and it's the link's state that's sent" {
+  // The switch at minute 8 takes the penalty to 3,289, which is under 700 by minute 17.
+  expect notices("__^__^__^^^^^^^^^_^", down_after: 2)
+    == "1 down first_probe, 2 up switched, 4 down switched, 17 up suppression_lifted"
 }
 
 // ## A model, written from the spec's words

@@ -162,7 +162,7 @@ pub data Verdict { reason: Reason?, last_state: State?, was_suppressed: Bool, is
 
 fn Roster.observe(edit self, key: Key, probe: Probe) -> Verdict? {
   claim (result is none) == ((old self).find(key) is none)
-  claim before Link.observe(link, judged, numbers) {
+  claim before Link.observe(link, judged, numbers, _) {
     (old self).find(key) is some(entry)
       and identical(link, entry.link)
       and judged == probe
@@ -177,6 +177,6 @@ fn Roster.observe(edit self, key: Key, probe: Probe) -> Verdict? {
   policy = @config.policy
   edit entry = @find(key) else return none
   (last_state, was_suppressed) = (entry.link.state, entry.link.damper.is_suppressed)
-  reason = entry.link.observe(probe, policy)
+  reason = entry.link.observe(probe, policy, 1)
   Verdict { reason, last_state, was_suppressed, is_suppressed: entry.link.damper.is_suppressed }
 }
