@@ -23,12 +23,16 @@ pub type Link {
   pub readonly told: State? = none,   // what the last notice said
   pub readonly damper: Damper,
   pub readonly calendar: Calendar,
+
+  // It has failed every probe since a window ended, but not yet enough of them to be down.
+  pub readonly is_end_in_doubt: Bool = false,
 }
 
 pub fn Link.new(windows: [Window], now: Moment) -> Link {
   // The team knows nothing yet, so the first state is news, and nothing is held against the link.
   claim result.state is none and result.told is none and result.failures == 0
   claim result.damper.last_penalty == 0.0 and not result.damper.is_suppressed
+  claim not result.is_end_in_doubt
   claim result.calendar == Calendar.new(windows, now)
 
   Link { damper: Damper.new(), calendar: Calendar.new(windows, now) }
@@ -51,6 +55,7 @@ pub fn Link.reload(
 ) {
   claim @state == old @state and @told == old @told and @failures == old @failures
   claim @damper.is_suppressed == old @damper.is_suppressed
+  claim @is_end_in_doubt == old @is_end_in_doubt
   claim @calendar.windows == windows
   claim @calendar == calendar_after(old @calendar, windows, now)
 
@@ -77,10 +82,13 @@ pub fn Link.observe(edit self, probe: Probe, policy: Policy, down_after: DownAft
   spec in_window = is_in_window(old self, probe)
   spec after_window = not in_window and old @calendar.latest is :ended
   spec decides = probe.state is :up or old @failures + 1 >= down_after
-  spec outlasted = after_window and probe.state is :down and (decides or old @state == :down)
+  spec fails_since_window =
+    probe.state is :down and (after_window or (not in_window and old @is_end_in_doubt))
+  spec outlasted = fails_since_window and (decides or old @state == :down)
   spec earns = decides
     and not in_window
     and not after_window
+    and not outlasted
     and (old @state) is some(last)
     and last != probe.state
 
@@ -88,8 +96,9 @@ pub fn Link.observe(edit self, probe: Probe, policy: Policy, down_after: DownAft
   claim @failures == if probe.state is :up { 0 } else { old @failures + 1 }
   claim if decides { @state == probe.state } else { @state == old @state }
 
-  // An outage that outlasts a window is reported, whatever else holds.
+  // An outage that outlasts a window is reported, whatever else holds, once it's known to be one.
   claim if outlasted { result == :window_ended }
+  claim @is_end_in_doubt == (fails_since_window and not outlasted)
 
   // Nothing is sent during a window, and nothing else while the link is suppressed.
   claim if in_window or (@damper.is_suppressed and not outlasted) { result is none }
@@ -100,7 +109,7 @@ pub fn Link.observe(edit self, probe: Probe, policy: Policy, down_after: DownAft
   claim @told == if result is none { old @told } else { @state }
 
   // The reason is true.
-  claim (result == :window_ended) == (result is not none and after_window)
+  claim (result == :window_ended) == (result is not none and (after_window or outlasted))
   claim if result == :first_probe { (old @told) is none }
   claim if result == :suppression_lifted { old @damper.is_suppressed and not @damper.is_suppressed }
   claim if result == :switched { (old @told) is not none and not old @damper.is_suppressed }
@@ -133,17 +142,24 @@ pub fn Link.observe(edit self, probe: Probe, policy: Policy, down_after: DownAft
   if probe.state is :up or @failures >= down_after { @state = probe.state }
   has_switched = last_state is not none and @state != last_state
 
-  // A switch that's found as a window ends happened during it, so it's free too.
+  is_failing_since_end =
+    probe.state is :down and (phase is :ended or (phase is :clear and @is_end_in_doubt))
+  has_outlasted = is_failing_since_end and @state == :down
+  @is_end_in_doubt = is_failing_since_end and not has_outlasted
+
+  // A switch that's found as a window ends happened during it, so it's free too. So is one whose
+  // failures had begun by then.
   @damper.cool(policy, probe.tick)
-  if has_switched and phase is :clear { @damper.penalize(policy, probe.tick) }
+  if has_switched and phase is :clear and not has_outlasted { @damper.penalize(policy, probe.tick) }
 
   state = try @state
   is_news = not @damper.is_suppressed and @told != state
   reason: Reason = match phase {
     :during => return none
-    :ended if state is :down or is_news => :window_ended
+    :ended | :clear if has_outlasted => :window_ended
     :ended | :clear if not is_news => return none
-    else => if @told is none {
+    :ended => :window_ended
+    :clear => if @told is none {
       :first_probe
     } else if was_suppressed {
       :suppression_lifted

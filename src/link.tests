@@ -107,6 +107,42 @@ test "suppression lifts at a failure too, and it's the link's state that's sent"
     == "1 down first_probe, 2 up switched, 4 down switched, 17 up suppression_lifted"
 }
 
+test "failures in a window count, so an outage that began there is reported as it ends" {
+  expect notices(each("^_____", "^^____"), [between(1, 4)], 3)
+    == "0 up first_probe, 4 down window_ended"
+}
+
+test "a few lost probes as a window ends page nobody, and a later outage is an ordinary one" {
+  expect notices("^^^^__^___", [between(1, 4)], 3) == "0 up first_probe, 9 down switched"
+}
+
+test "an outage that's only beginning as a window ends is reported, and earns no penalty" {
+  // With a penalty at minute 6, the switch at minute 10 would be suppressed.
+  expect notices("^^^^___^___", [between(1, 4)], 3)
+    == "0 up first_probe, 6 down window_ended, 7 up switched, 10 down switched"
+}
+
+test "an outage that's only beginning as a window ends is reported while suppressed" {
+  expect notices("^__^__^^____", [between(7, 8)], 2)
+    == "0 up first_probe, 2 down switched, 3 up switched, 9 down window_ended"
+}
+
+test "a link that was mended in a window is reported up, even if the probe for its end is lost" {
+  mended = "2 down first_probe, 5 up window_ended"
+  expect notices("___^^_^", [between(3, 5)], 3) == mended
+  expect notices("___^^____", [between(3, 5)], 3) == "{mended}, 7 down window_ended"
+}
+
+test "a link with no state as its window ends is reported once it has one" {
+  expect notices("____", [between(-5, 1)], 3) == "2 down window_ended"
+  expect notices("__^^", [between(-5, 1)], 3) == "2 up first_probe"
+}
+
+test "an outage that's still in doubt as the next window begins is reported when that ends" {
+  expect notices("^^______", [between(1, 2), between(3, 6)], 3)
+    == "0 up first_probe, 6 down window_ended"
+}
+
 // ## A model, written from the spec's words
 
 data Minute { is_up: Bool, is_maintenance: Bool }
