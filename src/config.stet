@@ -5,10 +5,16 @@ import system { Setting }
 import time
 import web
 import ./damping { Points, Policy }
+import ./link { DownAfter }
 import ./maintenance { Window }
 
-pub data Config { interval: Period, timeout: Period, policy: Policy, sites: List<Site> }
-  where sites.size > 0
+pub data Config {
+  interval: Period,
+  timeout: Period,
+  down_after: DownAfter,
+  policy: Policy,
+  sites: List<Site>,
+} where sites.size > 0
 
 pub data Site { name: Text, health_url: Url, windows: List<Window> }
 pub type Period = Duration where it > 0s
@@ -28,7 +34,7 @@ pub data File is Json {
   windows: List<WindowEntry> = [],
 }
 
-data ProbeEntry is Json { interval: Text = "10s", timeout: Text = "3s" }
+data ProbeEntry is Json { interval: Text = "10s", timeout: Text = "3s", down_after: DownAfter = 1 }
 
 data DampingEntry is Json {
   penalty: Points,
@@ -105,7 +111,8 @@ fn File.check(self, allowed: Map<Text, Setting>) -> Config {
   }
 
   claim if succeeds {
-    result.policy.penalty == @damping.penalty
+    result.down_after == @probe.down_after
+      and result.policy.penalty == @damping.penalty
       and result.policy.suppress_above == @damping.suppress_above
       and result.policy.resume_below == @damping.resume_below
   }
@@ -129,6 +136,7 @@ fn File.check(self, allowed: Map<Text, Setting>) -> Config {
   Config {
     interval: period("probe.interval", @probe.interval),
     timeout: period("probe.timeout", @probe.timeout),
+    down_after: @probe.down_after,
     policy: Policy {
       penalty: @damping.penalty,
       half_life: period("damping.half_life", @damping.half_life),

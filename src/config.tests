@@ -48,6 +48,17 @@ test "a timeout that's given is used" {
   expect load(example.replace(`"30s"`, `"30s", "timeout": "7s"`)).timeout == 7s
 }
 
+test "down_after is 1 if it's left out, and may be any whole number from 1" {
+  expect load(example).down_after == 1
+  count = each(1, 3, 1000, Int.max_value())
+  expect load(example.replace(`"30s"`, `"30s", "down_after": ` + "{count}")).down_after == count
+}
+
+test "any other down_after is refused by name" {
+  value = each("0", "-1", "2.5", `"3"`, "null", "true", "[3]", "1e400", "99999999999999999999")
+  expect complaint(`"30s"`, `"30s", "down_after": ` + value).contains("down_after")
+}
+
 test "a window may name several links, and a link may have many windows" {
   extra =
     `{"start": "2027-03-03T01:00:00Z", "end": "2027-03-03T04:00:00Z", "links": ["york", "leeds"]}`

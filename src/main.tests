@@ -298,6 +298,21 @@ test "--check counts a good file's entries, with no pager, and contacts nothing"
   })
 }
 
+test "--check takes a file with down_after" {
+  one_link = """
+    \{
+      "probe": \{"down_after": 1},
+      "damping": \{"penalty": 1000, "half_life": "15m", "suppress_above": 2500, "resume_below": 750},
+      "links": [\{"name": "leeds", "url": "http://127.0.0.1:8081/health"}]
+    }
+    """
+  file = two_links.replace(`"3s"`, each(`"3s", "down_after": 3`, `"3s", "down_after": 1000`))
+  scenarios.run(main, autostart: false, () => {
+    expect check(file) == CommandResult { stdout: "ok: links 2, windows 1\n" }
+    expect check(one_link) == CommandResult { stdout: "ok: links 1, windows 0\n" }
+  })
+}
+
 fn check(file: Str) -> CommandResult {
   write_file("links.json", file)
   run_command("--check links.json")
@@ -309,6 +324,11 @@ test "--check refuses a bad file just as startup does" {
     ("}]\n}", "}", "ends too soon"),
     ("15m", "0s", "half_life"),
     ("8082/health", "8082/a/../health", "york"),
+    (`"3s"`, `"3s", "down_after": 0`, "down_after"),
+    (`"3s"`, `"3s", "down_after": -1`, "down_after"),
+    (`"3s"`, `"3s", "down_after": 2.5`, "down_after"),
+    (`"3s"`, `"3s", "down_after": "3"`, "down_after"),
+    (`8081/health"`, `8081/health", "down_after": 5`, "isn't allowed"),
   )
 
   scenarios.run(main, autostart: false, () => {
@@ -837,6 +857,7 @@ data Draft {
   windows: List<Text> = [],
   interval: Duration = 1s,
   timeout: Duration = 500ms,
+  down_after: Int? = none,
   penalty: Int = 1000,
   half_life: Duration = 15m,
   suppress_above: Int = 2500,
@@ -850,7 +871,8 @@ fn Draft.write(self) {
     json.object().put("name", name).put("url", "{peer_address(peer)}/health").finish()
   })
 
-  probe = json.object().put("interval", "{@interval}").put("timeout", "{@timeout}").finish()
+  times = json.object().put("interval", "{@interval}").put("timeout", "{@timeout}")
+  probe = (if @down_after is some(count) { times.put("down_after", count) } else { times }).finish()
   damping = json.object()
     .put("penalty", @penalty)
     .put("half_life", "{@half_life}")
@@ -1197,6 +1219,142 @@ test "whatever fails, an outage whose window a reload deletes is the last thing 
     if watcher.exit_code() is not none { watcher = start_command("links.json") }
     wait(2m)
     expect Peers.notices.last_where(notice => notice.link == "leeds")?.state == :down
+  })
+}
+
+// ## Several failures in a row
+
+const patient = Draft { down_after: 3 }
+
+// Gives a link that's probed each second one probe for each mark. ^ is answered, and _ gets a 503.
+fn answer(name: Str, marks: Str) {
+  for mark in marks.bytes {
+    set_peer(name, if mark == '^' { :ok } else { :status(503) })
+    wait(1s)
+  }
+}
+
+test "a link that keeps failing two probes of three sends nothing, and is never suppressed" {
+  scene(() => {
+    watcher = patient.start()
+    answer("leeds", "__^".repeat(20))
+    expect told("leeds") == "up first_probe" and not watcher.stderr().contains("suppressed")
+  })
+}
+
+test "a link goes down as its third failure finishes, whatever their causes, and up at once" {
+  scene(() => {
+    start = Clock.now()
+    watcher = patient.start()
+    for response in [PeerResponse.status(503), :stall, :down] {
+      expect told("leeds") == "up first_probe"
+      set_peer("leeds", response)
+      wait(1s)
+    }
+
+    expect told("leeds") == "up first_probe, down switched"
+    expect Peers.notices.last() is some(last) and 3s <= last.at - start < 3.1s
+
+    log_so_far = watcher.stderr()
+    answer("leeds", "_____")
+    expect told("leeds") == "up first_probe, down switched" and watcher.stderr() == log_so_far
+    answer("leeds", "^")
+    expect told("leeds") == flapped
+  })
+}
+
+test "a new link's first notice waits for a good probe or a third failure, and earns no penalty" {
+  scene(() => {
+    draft = Draft { ..patient, penalty: 3000 }  // One penalty would suppress a link.
+    draft.write()
+    set_peer("leeds", :down)
+    set_peer("york", :down)
+    watcher = draft.start()
+    wait(1s)
+    expect Peers.notices.is_empty()
+    answer("leeds", "^")
+    expect told("leeds") == "up first_probe" and told("york") == "down first_probe"
+    wait(10s)
+    expect Peers.notices.size == 2 and not watcher.stderr().contains("suppressed")
+  })
+}
+
+test "a link that keeps failing three probes of four is suppressed at its eighth" {
+  scene(() => {
+    start = Clock.now()
+    watcher = patient.start()
+    answer("leeds", "___^__")
+    expect not watcher.stderr().contains("suppressed")
+    answer("leeds", "_")
+    expect watcher.stderr().contains(`"leeds" is flapping`)
+    answer("leeds", "^___".repeat(10))
+    expect told("leeds") == flapped
+    expect Peers.notices
+        .filter(notice => notice.link == "leeds")
+        .map(notice => (notice.at - start).seconds())
+      == [0, 3, 4]
+  })
+}
+
+test "a reload keeps the count, and a new down_after applies from the next probe" {
+  scene(() => {
+    watcher = Draft { down_after: 5 }.start()
+    answer("leeds", "___")
+    Draft { down_after: 2 }.reload(watcher)
+    wait(50ms)
+    expect watcher.stderr().count("reloaded: ") == 1 and told("leeds") == "up first_probe"
+    answer("leeds", "_")
+    expect told("leeds") == "up first_probe, down switched"
+
+    Draft { down_after: 10 }.reload(watcher)
+    answer("leeds", "_".repeat(12))
+    expect watcher.stderr().count("reloaded: ") == 2
+    expect told("leeds") == "up first_probe, down switched"
+  })
+}
+
+test "a probe that's under way is judged by the new down_after" {
+  (before, after, heard) = each((3, 1, "up first_probe, down switched"), (1, 3, "up first_probe"))
+  scene(() => {
+    watcher = Draft { down_after: before }.start()
+    set_peer("leeds", :stall)
+    wait(300ms)
+    Draft { down_after: after }.reload(watcher)
+    wait(700ms)
+    expect told("leeds") == heard
+  })
+}
+
+test "a reload with a bad down_after is refused, and the old one holds" {
+  scene(() => {
+    watcher = patient.start()
+    Draft { down_after: 0 }.reload(watcher)
+    wait(50ms)
+    expect watcher.stderr().lines().last() is some(line)
+      and line.starts_with("reload refused: ")
+      and line.contains("down_after")
+
+    answer("leeds", "__")
+    expect told("leeds") == "up first_probe"
+    answer("leeds", "_")
+    expect told("leeds") == "up first_probe, down switched"
+  })
+}
+
+test "a suppressed link that starts failing as its window ends is reported, through a reload" {
+  is_cut_short = each(false, true)
+  scene(() => {
+    watcher =
+      Draft { ..patient, windows: [window(9.5s, if is_cut_short { 1h } else { 11.95s })] }.start()
+    answer("leeds", "___^___^^^^")
+    set_peer("leeds", :status(503))
+    if is_cut_short { patient.reload(watcher) }
+    wait(500ms)  // The probe for the window's end has failed, and so has the one at 12 s.
+    Draft { ..patient, timeout: 600ms }.reload(watcher)
+    wait(500ms)
+    expect told("leeds") == flapped
+    wait(200ms)
+    expect told("leeds") == "{flapped}, down window_ended"
   })
 }
 

@@ -157,16 +157,24 @@ fn Roster.start_probe(edit self, key: Key, now: Moment, tick: MonotonicTime) -> 
   Target { url: entry.url, timeout }
 }
 
-// Why the team has to be told a probe's finding, if it does, and what the log needs to know.
-pub data Verdict { reason: Reason?, last_state: State?, was_suppressed: Bool, is_suppressed: Bool }
+// A link's state after a probe, why the team has to be told it, if it does, and what the log needs
+// to know.
+pub data Verdict {
+  state: State?,
+  reason: Reason?,
+  last_state: State?,
+  was_suppressed: Bool,
+  is_suppressed: Bool,
+}
 
 fn Roster.observe(edit self, key: Key, probe: Probe) -> Verdict? {
   claim (result is none) == ((old self).find(key) is none)
-  claim before Link.observe(link, judged, numbers, _) {
+  claim before Link.observe(link, judged, numbers, needed) {
     (old self).find(key) is some(entry)
       and identical(link, entry.link)
       and judged == probe
       and numbers == old @config.policy
+      and needed == old @config.down_after
   }
 
   claim Link.observe.calls.size <= 1
@@ -174,9 +182,19 @@ fn Roster.observe(edit self, key: Key, probe: Probe) -> Verdict? {
     last Link.observe returned reason and verdict.reason == reason
   }
 
-  policy = @config.policy
+  claim if result is some(verdict) {
+    @find(key) is some(entry) and verdict.state == entry.link.state
+  }
+
+  (policy, down_after) = (@config.policy, @config.down_after)
   edit entry = @find(key) else return none
   (last_state, was_suppressed) = (entry.link.state, entry.link.damper.is_suppressed)
-  reason = entry.link.observe(probe, policy, 1)
-  Verdict { reason, last_state, was_suppressed, is_suppressed: entry.link.damper.is_suppressed }
+  reason = entry.link.observe(probe, policy, down_after)
+  Verdict {
+    state: entry.link.state,
+    reason,
+    last_state,
+    was_suppressed,
+    is_suppressed: entry.link.damper.is_suppressed,
+  }
 }

@@ -7,7 +7,7 @@ const policy = Policy { penalty: 1000, half_life: 10m, suppress_above: 2500, res
 fn file(names: Str, interval: Period = 12s, windows: List<Window> = []) -> Config {
   sites = names.char_list()
     .map(name => Site { name: "{name}", health_url: "http://old.example/", windows })
-  Config { interval, timeout: 3s, policy, sites }
+  Config { interval, timeout: 3s, down_after: 1, policy, sites }
 }
 
 fn second(n: Int) -> Moment { Moment.epoch() + 1s * n }

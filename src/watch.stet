@@ -115,7 +115,8 @@ fn probe_until_stopped(key: Key) {
   claim before Notice.new(about, state, reason, at) {
     last Links.observe(_, probe) returned some(verdict)
       and verdict.reason == reason
-      and (about, state, at) == (key.name, probe.state, probe.finished)
+      and verdict.state == state
+      and (about, at) == (key.name, probe.finished)
   }
 
   while Links.pause(key, Clock.now(), Clock.monotonic()) is some(time) {
@@ -131,13 +132,14 @@ fn probe_until_stopped(key: Key) {
     answer = health.ask(target.url, target.timeout)
     if stop.is_due() { return }
 
-    state = health.state_of(answer) else {
+    found = health.state_of(answer) else {
       Log.line("{key.name} wasn't probed: {answer.describe()}")
       continue
     }
 
-    probe = Probe { state, finished: Clock.now(), tick: Clock.monotonic() }
+    probe = Probe { state: found, finished: Clock.now(), tick: Clock.monotonic() }
     verdict = Links.observe(key, probe) else return
+    state = verdict.state else continue  // A link with no state has nothing to tell.
     if verdict.reason is some(reason) {
       Outboxes.add(Notice.new(key.name, state, reason, probe.finished))
     }

@@ -13,7 +13,7 @@ const policy = Policy { penalty: 1000, half_life: 10m, suppress_above: 2500, res
 
 // Probes every 10 s, from second 0, and returns the notices that are raised. In `answers`, ^ is up,
 // _ is down, and x is a probe that this machine has no socket for.
-fn raised(answers: Str, windows: List<Window> = []) -> Text {
+fn raised(answers: Str, windows: List<Window> = [], down_after: link.DownAfter = 1) -> Text {
   Http.replies = answers.bytes.map(mark => match mark {
     '^' => web.reply(200)
     '_' => web.reply(503)
@@ -21,7 +21,7 @@ fn raised(answers: Str, windows: List<Window> = []) -> Text {
   })
 
   site = Site { name: "leeds", health_url: "http://leeds.example/health", windows }
-  config = Config { interval: 10s, timeout: 3s, policy, sites: [site] }
+  config = Config { interval: 10s, timeout: 3s, down_after, policy, sites: [site] }
   start = Clock.now()
   notices = with Links = Roster.new(config, start, Clock.monotonic()),
       Outboxes = Mailroom.new([site]) {
@@ -48,4 +48,15 @@ test "an outage is still reported if there's no socket as its window ends" {
   now = Clock.now()
   expect raised("__xx_", [Window { start: now + 5s, end: now + 20s }])
     == "0 down first_probe, 40 down window_ended"
+}
+
+test "a probe with no socket neither counts as a failure nor starts the count again" {
+  expect raised("^__x_", down_after: 3) == "0 up first_probe, 40 down switched"
+  expect raised("^_xxx_", down_after: 3) == "0 up first_probe"
+}
+
+test "a notice has the link's state, and not what a lost probe found" {
+  now = Clock.now()
+  expect raised("^^_x_", [Window { start: now - 5s, end: now + 20s }], 2)
+    == "20 up window_ended, 40 down window_ended"
 }
