@@ -64,7 +64,7 @@ fn run(signals: sockets.SignalQueue) -> u8 {
   Log.line("links to watch: {setup.sites.size}")
 
   (exit_code, _) = sockets.until_signal([:int, :term, :hup], watch.last_call * 2, () => {
-    // The client would log each probe that fails, where the watch logs only the changes.
+    // The client would log each probe that fails, where the watch logs none once its link is down.
     with Http = client.new_pool(quiet: true), Outboxes = Mailroom.new(setup.sites) {
       with Links = Roster.new(setup, Clock.now(), Clock.monotonic()) {
         _ = tasks.all(() => watch.run(paging), () => reload.at_each_signal(signals, paging))

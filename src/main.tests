@@ -1234,11 +1234,22 @@ fn answer(name: Str, marks: Str) {
   }
 }
 
+// Returns what the log has said about a link, without the causes.
+fn logged_of(watcher: HostProcess, name: Str) -> Text {
+  watcher.stderr()
+    .lines()
+    .filter_map(line => copy (try line.strip_prefix("\"{name}\" ")).cut(':').0)
+    .join(", ")
+}
+
+const two_failures = "had failure 1 of 3, had failure 2 of 3"
+
 test "a link that keeps failing two probes of three sends nothing, and is never suppressed" {
   scene(() => {
     watcher = patient.start()
     answer("leeds", "__^".repeat(20))
     expect told("leeds") == "up first_probe" and not watcher.stderr().contains("suppressed")
+    expect logged_of(watcher, "leeds") == "is up" + ", {two_failures}".repeat(20)
   })
 }
 
@@ -1256,6 +1267,9 @@ test "a link goes down as its third failure finishes, whatever their causes, and
     expect Peers.notices.last() is some(last) and 3s <= last.at - start < 3.1s
 
     log_so_far = watcher.stderr()
+    expect logged_of(watcher, "leeds") == "is up, {two_failures}, is down"
+    expect log_so_far.lines().any(line => line.contains("failure 1 of 3") and line.contains("503"))
+    expect log_so_far.lines().any(line => line.contains("failure 2 of 3") and line.contains("time"))
     answer("leeds", "_____")
     expect told("leeds") == "up first_probe, down switched" and watcher.stderr() == log_so_far
     answer("leeds", "^")
@@ -1276,6 +1290,8 @@ test "a new link's first notice waits for a good probe or a third failure, and e
     expect told("leeds") == "up first_probe" and told("york") == "down first_probe"
     wait(10s)
     expect Peers.notices.size == 2 and not watcher.stderr().contains("suppressed")
+    expect logged_of(watcher, "leeds") == "{two_failures}, is up"
+    expect logged_of(watcher, "york") == "{two_failures}, is down"
   })
 }
 
@@ -1296,6 +1312,16 @@ test "a link that keeps failing three probes of four is suppressed at its eighth
   })
 }
 
+test "a failure is logged in a window too, and none is if down_after is 1 or left out" {
+  down_after: Int? = each(none, 1, 3)
+  scene(() => {
+    watcher = Draft { down_after, windows: [window(500ms, 1h)] }.start()
+    answer("leeds", "____")
+    expect logged_of(watcher, "leeds")
+      == if down_after == 3 { "is up, {two_failures}, is down" } else { "is up, is down" }
+  })
+}
+
 test "a reload keeps the count, and a new down_after applies from the next probe" {
   scene(() => {
     watcher = Draft { down_after: 5 }.start()
@@ -1309,6 +1335,7 @@ test "a reload keeps the count, and a new down_after applies from the next probe
     Draft { down_after: 10 }.reload(watcher)
     answer("leeds", "_".repeat(12))
     expect watcher.stderr().count("reloaded: ") == 2
+    expect logged_of(watcher, "leeds").ends_with("had failure 3 of 5, is down")
     expect told("leeds") == "up first_probe, down switched"
   })
 }

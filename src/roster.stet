@@ -3,7 +3,7 @@
 import tasks
 import ./config { Config, Period, Site }
 import ./damping { Policy }
-import ./link { Link, Probe, Reason, State }
+import ./link { DownAfter, Link, Probe, Reason, State }
 import ./schedule { Place, Schedule }
 
 pub shared port Links = Roster { reload, next_to_start, has, pause, start_probe, observe }
@@ -163,6 +163,8 @@ pub data Verdict {
   state: State?,
   reason: Reason?,
   last_state: State?,
+  failures: Int,
+  down_after: DownAfter,
   was_suppressed: Bool,
   is_suppressed: Bool,
 }
@@ -194,6 +196,8 @@ fn Roster.observe(edit self, key: Key, probe: Probe) -> Verdict? {
     state: entry.link.state,
     reason,
     last_state,
+    failures: entry.link.failures,
+    down_after,
     was_suppressed,
     is_suppressed: entry.link.damper.is_suppressed,
   }

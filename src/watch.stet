@@ -139,6 +139,12 @@ fn probe_until_stopped(key: Key) {
 
     probe = Probe { state: found, finished: Clock.now(), tick: Clock.monotonic() }
     verdict = Links.observe(key, probe) else return
+    if found is :down and verdict.state != :down {
+      Log.line(
+        "{key.name} had failure {verdict.failures} of {verdict.down_after}: {answer.describe()}"
+      )
+    }
+
     state = verdict.state else continue  // A link with no state has nothing to tell.
     if verdict.reason is some(reason) {
       Outboxes.add(Notice.new(key.name, state, reason, probe.finished))
