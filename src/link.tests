@@ -147,8 +147,26 @@ test "an outage that's still in doubt as the next window begins is reported when
 
 data Minute { is_up: Bool, is_maintenance: Bool }
 
+// Says whether a link is up after these probes, by the latest good one or the latest run of
+// failures.
+fn is_up_after(minutes: [Minute], down_after: Int) -> Bool? {
+  for end in reverse 0..minutes.size {
+    if minutes[end].is_up { return true }
+    run = minutes[..end + 1].last_items(down_after)
+    if run.size == down_after and run.all(earlier => not earlier.is_up) { return false }
+  }
+
+  none
+}
+
+// Says whether the failures that these probes end with go back to the first probe after a window.
+fn fails_since_window(minutes: [Minute]) -> Bool {
+  minutes.find_last_where(earlier => earlier.is_maintenance) is some(at)
+    and minutes[at + 1..].all(later => not later.is_up)
+}
+
 // Keeps every switch, and adds up what's left of each one's penalty.
-fn model(minutes: [Minute]) -> List<(Int, Bool)> {
+fn model(minutes: [Minute], down_after: Int) -> List<(Int, Bool)> {
   var switches = List<Int>(), sent = List<(Int, Bool)>(), is_quiet = false
   for now, this in minutes {
     window_just_ended = now > 0 and minutes[now - 1].is_maintenance and not this.is_maintenance
@@ -157,15 +175,18 @@ fn model(minutes: [Minute]) -> List<(Int, Bool)> {
     if penalty < 700.0 { is_quiet = false }
     if this.is_maintenance { continue }
 
-    if now > 0 and this.is_up != minutes[now - 1].is_up and not window_just_ended {
+    is_up = is_up_after(minutes[..now + 1], down_after) else continue
+    was_up = is_up_after(minutes[..now], down_after)
+    outlasted = not is_up
+      and (window_just_ended or (was_up != false and fails_since_window(minutes[..now + 1])))
+
+    if was_up == some(not is_up) and not window_just_ended and not outlasted {
       switches.push(now)
       if penalty + 1000.0 > 2000.0 { is_quiet = true }
     }
 
-    differs = sent.last().map(last => last.1) != this.is_up
-    if (window_just_ended and not this.is_up) or (differs and not is_quiet) {
-      sent.push((now, this.is_up))
-    }
+    differs = sent.last().map(last => last.1) != is_up
+    if outlasted or (differs and not is_quiet) { sent.push((now, is_up)) }
   }
 
   sent
@@ -174,6 +195,7 @@ fn model(minutes: [Minute]) -> List<(Int, Bool)> {
 type Length = Int where 1 <= it <= 12
 
 test "a link sends what the model does" (stretches: List<(Minute, Length, Bool)>) {
+  down_after = each(1, 2, 3, 5)
   var minutes = List<Minute>(), windows = List<Window>()
   for (kind, length, flaps) in stretches {
     if kind.is_maintenance {
@@ -190,8 +212,8 @@ test "a link sends what the model does" (stretches: List<(Minute, Length, Bool)>
   for at, this in minutes {
     state: State = if this.is_up { :up } else { :down }
     probe = Probe { state, finished: minute(at) + 1s, tick: start + 1m * at }
-    if link.probe(minute(at), probe) is not none { sent.push((at, this.is_up)) }
+    if link.probe(minute(at), probe, down_after) is not none { sent.push((at, link.told == :up)) }
   }
 
-  expect sent == model(minutes)
+  expect sent == model(minutes, down_after)
 }

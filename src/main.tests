@@ -1701,3 +1701,56 @@ test "whatever is reloaded and whatever the pager does, each link's notices are 
     }
   })
 }
+
+// ## Failures in a row against a model
+
+// Each round lasts a second, and begins with a reload that sets down_after and a window or none.
+type FewFailures = Int where 1 <= it <= 4
+data CountRound { is_up: Bool, down_after: FewFailures, is_maintenance: Bool }
+type Repeats = Int where 1 <= it <= 3
+type CountRounds = List<(CountRound, Repeats)> where 1 <= it.size <= 16
+
+// Returns the notices for a link that began up, if a third switch suppresses it for good.
+fn expected_by_count(rounds: [CountRound]) -> Text {
+  var notices: List<Text> = ["up first_probe"], is_up = true, last_told = true, switches = 0
+  var failures = List<Bool>()  // for each in the latest run, whether it was for a window's end
+  for n, round in rounds {
+    window_ended = n > 0 and rounds[n - 1].is_maintenance and not round.is_maintenance
+
+    // A window's end has a probe of its own, before the round's.
+    for is_for_end in [true, false].filter(extra => window_ended or not extra) {
+      was_up = is_up
+      if round.is_up { failures.clear() } else { failures.push(is_for_end) }
+      is_up = round.is_up or (was_up and failures.size < round.down_after)
+      if round.is_maintenance { continue }
+
+      outlasted = not is_up and (is_for_end or (was_up and failures.has(true)))
+      if is_up != was_up and not is_for_end and not outlasted { switches += 1 }
+      if outlasted or (last_told != is_up and switches < 3) {
+        reason = if outlasted or is_for_end { "window_ended" } else { "switched" }
+        notices.push("{if is_up { "up" } else { "down" }} {reason}")
+        last_told = is_up
+      }
+    }
+  }
+
+  notices.join(", ")
+}
+
+test "however down_after and the windows are changed, a link's notices are the model's" (
+  story: CountRounds,
+) {
+  rounds = story.flat_map(((round, repeats)) => List.filled(repeats, round))
+  scene(() => {
+    draft = Draft { half_life: 1000h }
+    watcher = draft.start()
+    for round in rounds {
+      set_peer("leeds", if round.is_up { :ok } else { :status(503) })
+      windows: List<Text> = if round.is_maintenance { [window(-1h, 1h)] } else { [] }
+      Draft { ..draft, down_after: round.down_after, windows }.reload(watcher)
+      wait(1s)
+    }
+
+    expect told("leeds") == expected_by_count(rounds) and told("york") == "up first_probe"
+  })
+}
