@@ -19,7 +19,7 @@ pub type DownAfter = Int where it >= 1, "must be at least 1"
 
 pub type Link {
   pub readonly state: State? = none,  // none until a probe succeeds, or enough have failed
-  pub readonly failures: Int = 0,     // how many probes have failed since one succeeded
+  pub readonly failures: Int = 0,     // failures in a row that haven't yet made it down
   pub readonly told: State? = none,   // what the last notice said
   pub readonly damper: Damper,
   pub readonly calendar: Calendar,
@@ -27,6 +27,7 @@ pub type Link {
   // It has failed every probe since a window ended, but not yet enough of them to be down.
   pub readonly is_end_in_doubt: Bool = false,
 }
+  claim @failures >= 0
 
 pub fn Link.new(windows: [Window], now: Moment) -> Link {
   // The team knows nothing yet, so the first state is news, and nothing is held against the link.
@@ -81,10 +82,10 @@ spec fn is_in_window(link: Link, probe: Probe) -> Bool {
 pub fn Link.observe(edit self, probe: Probe, policy: Policy, down_after: DownAfter) -> Reason? {
   spec in_window = is_in_window(old self, probe)
   spec after_window = not in_window and old @calendar.latest is :ended
-  spec decides = probe.state is :up or old @failures + 1 >= down_after
+  spec decides = probe.state is :up or old @state == :down or old @failures + 1 >= down_after
   spec fails_since_window =
     probe.state is :down and (after_window or (not in_window and old @is_end_in_doubt))
-  spec outlasted = fails_since_window and (decides or old @state == :down)
+  spec outlasted = fails_since_window and decides
   spec earns = decides
     and not in_window
     and not after_window
@@ -93,7 +94,7 @@ pub fn Link.observe(edit self, probe: Probe, policy: Policy, down_after: DownAft
     and last != probe.state
 
   // One good probe makes a link up. It keeps its state until `down_after` in a row have failed.
-  claim @failures == if probe.state is :up { 0 } else { old @failures + 1 }
+  claim @failures == if decides { 0 } else { old @failures + 1 }
   claim if decides { @state == probe.state } else { @state == old @state }
 
   // An outage that outlasts a window is reported, whatever else holds, once it's known to be one.
@@ -138,9 +139,12 @@ pub fn Link.observe(edit self, probe: Probe, policy: Policy, down_after: DownAft
 
   phase = @calendar.finish_probe(probe.finished)
   (last_state, was_suppressed) = (@state, @damper.is_suppressed)
-  @failures = if probe.state is :up { 0 } else { @failures + 1 }
-  if probe.state is :up or @failures >= down_after { @state = probe.state }
-  has_switched = last_state is not none and @state != last_state
+  if probe.state is :down and @state != :down and @failures < down_after - 1 {
+    @failures += 1
+  } else {
+    @failures = 0
+    @state = probe.state
+  }
 
   is_failing_since_end =
     probe.state is :down and (phase is :ended or (phase is :clear and @is_end_in_doubt))
@@ -149,6 +153,7 @@ pub fn Link.observe(edit self, probe: Probe, policy: Policy, down_after: DownAft
 
   // A switch that's found as a window ends happened during it, so it's free too. So is one whose
   // failures had begun by then.
+  has_switched = last_state is not none and @state != last_state
   @damper.cool(policy, probe.tick)
   if has_switched and phase is :clear and not has_outlasted { @damper.penalize(policy, probe.tick) }
 
@@ -172,35 +177,81 @@ pub fn Link.observe(edit self, probe: Probe, policy: Policy, down_after: DownAft
   reason
 }
 
+// ## The harms
+
+pub data Attempt { started: Moment, probe: Probe }
+
 // The harm, whatever the clock does: a window keeps quiet about a link, and nobody ever hears that
 // it's still down.
 pub proof fn no_window_hides_an_outage(
   link: Link,
   inside: Probe,
-  started: Moment,
-  later: Probe,
+  later: [Attempt],
   policy: Policy,
+  down_after: DownAfter,
 ) {
-  require is_in_window(link, inside), is_clear_outage(link.calendar.windows, started, later)
-  claim notice_from(after_probe(link, inside, policy), started, later, policy) is not none
+  require is_in_window(link, inside), is_clear_outage(link.calendar.windows, later)
+
+  spec watched = after_probe(link, inside, policy, down_after)
+  claim if is_enough(watched, later, down_after) { is_reported(watched, later, policy, down_after) }
+
+  if is_enough(watched, later, down_after) { end_is_reported(watched, later, policy, down_after) }
 }
 
-spec fn is_clear_outage(windows: [Window], started: Moment, probe: Probe) -> Bool {
-  probe.state is :down and not any window in windows {
-    window.start <= started < window.end or window.start <= probe.finished < window.end
+spec fn is_clear_outage(windows: [Window], attempts: [Attempt]) -> Bool {
+  every attempt in attempts {
+    attempt.probe.state is :down and not any window in windows {
+      window.start <= attempt.started < window.end
+        or window.start <= attempt.probe.finished < window.end
+    }
   }
 }
 
-spec fn after_probe(link: Link, probe: Probe, policy: Policy) -> Link {
+// One more failure is enough for a link that's already down, and `down_after` are for any.
+spec fn is_enough(link: Link, failed: [Attempt], down_after: DownAfter) -> Bool {
+  failed.size > 0 and (link.state == :down or link.failures + failed.size >= down_after)
+}
+
+// Says whether one of these probes raises `down`, `window_ended`.
+spec fn is_reported(
+  link: Link,
+  attempts: [Attempt],
+  policy: Policy,
+  down_after: DownAfter,
+) -> Bool {
+  first = attempts.first() else return false
+  (watched, reason) = after_attempt(link, first, policy, down_after)
+  (reason == :window_ended and watched.state == :down)
+    or is_reported(watched, attempts[1..], policy, down_after)
+}
+
+proof fn end_is_reported(link: Link, later: [Attempt], policy: Policy, down_after: DownAfter) {
+  require link.is_end_in_doubt
+    or link.calendar.latest is not :clear
+    or link.calendar.owed_end is not none
+  require is_clear_outage(link.calendar.windows, later), is_enough(link, later, down_after)
+  claim is_reported(link, later, policy, down_after)
+
+  (watched, _) = after_attempt(link, later[0], policy, down_after)
+  if watched.state != :down { end_is_reported(watched, later[1..], policy, down_after) }
+}
+
+spec fn after_probe(link: Link, probe: Probe, policy: Policy, down_after: DownAfter) -> Link {
   var watched = link
-  _ = watched.observe(probe, policy, 1)
+  _ = watched.observe(probe, policy, down_after)
   watched
 }
 
-spec fn notice_from(link: Link, started: Moment, probe: Probe, policy: Policy) -> Reason? {
+spec fn after_attempt(
+  link: Link,
+  attempt: Attempt,
+  policy: Policy,
+  down_after: DownAfter,
+) -> (Link, Reason?) {
   var watched = link
-  watched.start_probe(started)
-  watched.observe(probe, policy, 1)
+  watched.start_probe(attempt.started)
+  reason = watched.observe(attempt.probe, policy, down_after)
+  (watched, reason)
 }
 
 // The same harm from a reload that ends a window, with or without a probe under way.
@@ -209,18 +260,25 @@ pub proof fn no_reload_hides_an_outage(
   windows: [Window],
   before: Policy,
   after: Policy,
+  down_after: DownAfter,
   now: Moment,
   tick: MonotonicTime,
-  under_way: Probe,
-  started: Moment,
-  later: Probe,
+  under_way: Probe?,
+  later: [Attempt],
 ) {
   require maintenance.covers(link.calendar.windows, now) and not maintenance.covers(windows, now)
-  require is_clear_outage(windows, started, later)
+  require is_clear_outage(windows, later)
 
   spec reloaded = after_reload(link, windows, before, after, now, tick)
-  claim notice_from(reloaded, started, later, after) == :window_ended
-  claim notice_from(after_probe(reloaded, under_way, after), started, later, after) == :window_ended
+  spec watched = if under_way is some(probe) {
+    after_probe(reloaded, probe, after, down_after)
+  } else {
+    reloaded
+  }
+
+  claim if is_enough(watched, later, down_after) { is_reported(watched, later, after, down_after) }
+
+  if is_enough(watched, later, down_after) { end_is_reported(watched, later, after, down_after) }
 }
 
 spec fn after_reload(

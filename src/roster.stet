@@ -167,7 +167,7 @@ pub data Verdict {
   down_after: DownAfter,
   was_suppressed: Bool,
   is_suppressed: Bool,
-}
+} where reason is none or state is not none
 
 fn Roster.observe(edit self, key: Key, probe: Probe) -> Verdict? {
   claim (result is none) == ((old self).find(key) is none)

@@ -139,7 +139,7 @@ fn probe_until_stopped(key: Key) {
 
     probe = Probe { state: found, finished: Clock.now(), tick: Clock.monotonic() }
     verdict = Links.observe(key, probe) else return
-    if found is :down and verdict.state != :down {
+    if verdict.failures > 0 {
       Log.line(
         "{key.name} had failure {verdict.failures} of {verdict.down_after}: {answer.describe()}"
       )
