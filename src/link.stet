@@ -293,3 +293,38 @@ spec fn after_reload(
   watched.reload(windows, before, after, now, tick)
   watched
 }
+
+// The opposite harm, whatever the windows: a link that only loses a few probes at a time pages us,
+// or earns a penalty.
+pub proof fn lost_probes_cost_nothing(
+  link: Link,
+  attempts: [Attempt],
+  policy: Policy,
+  down_after: DownAfter,
+) {
+  require link.state != :down, never_fails_in_a_row(down_after, link.failures, attempts)
+  claim is_spared(link, attempts, policy, down_after)
+
+  if attempts.first() is some(first) {
+    (watched, _) = after_attempt(link, first, policy, down_after)
+    lost_probes_cost_nothing(watched, attempts[1..], policy, down_after)
+  }
+}
+
+// Says whether any `count` of these probes in a row have a good one. `earlier` failures come first.
+spec fn never_fails_in_a_row(count: Int, earlier: Int, attempts: [Attempt]) -> Bool {
+  every end in 0..attempts.size {
+    earlier + end + 1 < count
+      or any at in 0..=end { end - at < count and attempts[at].probe.state is :up }
+  }
+}
+
+// Says whether these probes raise nothing but `up`, and leave the penalty alone.
+spec fn is_spared(link: Link, attempts: [Attempt], policy: Policy, down_after: DownAfter) -> Bool {
+  first = attempts.first() else return true
+  (watched, reason) = after_attempt(link, first, policy, down_after)
+  (reason is none or watched.state == :up)
+    and identical(watched.damper.last_penalty, link.damper.last_penalty)
+    and (link.damper.is_suppressed or not watched.damper.is_suppressed)
+    and is_spared(watched, attempts[1..], policy, down_after)
+}
