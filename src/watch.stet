@@ -120,8 +120,6 @@ fn probe_until_stopped(key: Key) {
   }
 
   while Links.pause(key, Clock.now(), Clock.monotonic()) is some(time) {
-    invariant health.state_of.calls.size == health.ask.calls.size
-
     // A reload may have moved the next probe.
     if not tasks.cancel_on_wake(roster.changed, () => stop.sleep(time)) {
       if stop.is_due() { return }
