@@ -19,8 +19,8 @@
 13. With `down_after` left out, or 1, each probe decides its link's state, and everything is as it was before there was a `down_after`.
 
 ## Other rules
-- A link goes down at the failure that makes `down_after` in a row, and one good probe makes it up. A new link has no state until one of those. Its first state isn't a switch, and earns no penalty.
-- Failures count, and are logged, in a window and while suppressed too. Neither edge of a window starts the count again, and the probe for a window's end counts like any other.
+- A link's first state isn't a switch, and earns no penalty.
+- Failures count, and are logged, in a window and while suppressed too, until the link is down. Neither edge of a window starts the count again, and the probe for a window's end counts like any other.
 - A failure that leaves a link up still ends a window or lifts a suppression. So it sends `up` if that isn't what we were last told.
 - Each link's first state is sent at startup, even if it's up, since nothing is saved between runs.
 - A fault at this end counts as a failure, except a lack of sockets. So a dead name server pages for every link that has a name, and missing root certificates for every https link.
@@ -45,7 +45,7 @@
 - The config is refused if it has an unknown field, no links, two links with one name, a `url` that can't be sent (as with `..` in its path), or a window that names no link or an unknown one. Its numbers and times must be above 0, and `resume_below` must be under `suppress_above`. `down_after` has to be written with no point or exponent, so `3.0` is refused, and be under 2^63.
 - A reload takes effect all at once, when its file has been read and checked. A signal that comes during startup is acted on once the watch has begun. A read that hangs, as on a dead mount, holds up later reloads, but not the watch or a stop.
 - A link that a reload keeps has the same state, count of failures, last notice, penalty, suppression and unsent notices, even with a new url. A probe that's under way keeps its url and timeout, and is judged by the new damping numbers and `down_after`.
-- A new `down_after` changes no link's state by itself. If a link's count has already reached it, the next failure makes it down, and a link that's down stays down until a probe succeeds.
+- A new `down_after` changes no link's state by itself. If a link's count has already reached it, the next failure makes it down.
 - A kept link keeps its turns, unless the interval changes. Then its next turn is where its place in the new file would put it at startup. The added links are spread across one interval among themselves, so the first of them is probed at once. Probes at a window's end go in the new file's order.
 - Removing a link drops any probe that's under way, and sends nothing. Its unsent notices are held by the windows that it had, including those yet to begin. If its name comes back, it's a new link whose notices queue behind those, and the new file's windows hold them all.
 - The old file's windows count up to a reload, and the new file's from then on. So a window that no longer covers a link ends at the reload, one that's extended has no end at its old time, and adding or deleting one that's over changes nothing.
