@@ -1,10 +1,10 @@
 # Notes
 
 ## Open questions
-- What should happen to a link that's failing as its window ends, but hasn't yet failed `down_after` probes? The ticket doesn't say. Paging at once would break rule 12, and treating the later switch like any other would hide the outage of a suppressed link (rules 1 and 11). So the window's report waits for that run of failures. If it reaches `down_after`, we get `down`, `window_ended`, even if the link is suppressed, and there's no penalty. If a probe succeeds first, nobody is paged.
+None.
 
 ## Rules that must always hold
-1. If a link is still down when its maintenance window ends, we're told, even if it's suppressed. So too if it's failing then, and goes on failing until it's down.
+1. If a link is still down when its maintenance window ends, we're told, even if it's suppressed. One that's failing then is reported once it reaches `down_after`, with no penalty, even if it's suppressed.
 2. During its maintenance window, a link sends us nothing and earns no penalty. The one exception is a post that was under way when a reload added or moved the window, which may finish.
 3. A flapping link goes quiet once its penalty is above the upper threshold, and stays quiet until it's below the lower one. After a reload, a new upper threshold waits for the link's next switch that earns a penalty, and a new lower one for its next probe.
 4. Unless a link is suppressed or in a window, the last thing we were told about it is its state.
