@@ -1,6 +1,7 @@
 // These tests run the real main against fake services, on a simulated network and clock.
 import json
 import tasks
+import time
 import unix
 import server/scenarios {
   Behavior, Checkpoint, CommandResult, PeerResponse, FakeResponse, HostProcess, checkpoint,
@@ -1219,6 +1220,62 @@ test "whatever fails, an outage whose window a reload deletes is the last thing 
     if watcher.exit_code() is not none { watcher = start_command("links.json") }
     wait(2m)
     expect Peers.notices.last_where(notice => notice.link == "leeds")?.state == :down
+  })
+}
+
+// ## A backlog of notices
+
+fn https_pager_scene(story: fn()) {
+  address = peer_address("pager").replace("http:", "https:")
+  variables: [Str] = ["PAGER_URL={address}", "PAGER_TOKEN=placeholder-token"]
+  scenarios.run(main, autostart: false, settings: variables, story)
+}
+
+// What holds back each link's first notice, until one moment.
+type Holdup = retry_after | slow_sites | shared_window
+type BacklogSize = Int where 1 <= it <= 40
+
+// Starts a watcher whose links' first notices all fall due 5 s from now.
+fn start_backlog(names: List<Text>, holdup: Holdup) -> HostProcess {
+  due = Clock.now() + 5s
+  var draft = Draft { names, interval: 4s, timeout: 10s }
+  draft.write()
+  match holdup {
+    :retry_after => set_peer_behavior("pager", Behavior {
+      response: :status(503),
+      headers: [("retry-after", time.format_http(due))],
+    })
+    :slow_sites => for at, name in names { set_peer(name, :slow(5s - 4s / names.size * at)) }
+    :shared_window => draft.windows = names.map(name => window(0s, 5s, name))
+  }
+
+  watcher = draft.start()
+  wait(due - 500ms - Clock.now())
+  set_peer("pager", :ok)
+  watcher
+}
+
+fn site_names(count: Size) -> List<Text> { List.filled_by(count, at => "site{at}") }
+
+// Returns the milliseconds after `since` at which the pager was posted to.
+fn post_times(since: Checkpoint) -> List<Int> {
+  since.outgoing_calls("POST").map(call => call.at - since.since)
+}
+
+test "however notices fall due together, an https pager gets them all, and never in a crowd" (
+  link_count: BacklogSize,
+  holdup: Holdup,
+) {
+  https_pager_scene(() => {
+    since = checkpoint()
+    names = site_names(link_count)
+    _ = start_backlog(names, holdup)
+    wait(1.6s)
+    for name in names { expect told(name).count("up") == 1 }
+
+    // 200 a second make 10 in 50 ms, and the network may bunch them a little.
+    posts = post_times(since)
+    for first in posts { expect posts.count(at => first <= at < first + 40) <= 10 }
   })
 }
 
