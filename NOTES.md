@@ -17,6 +17,7 @@ None.
 11. A link that's still down when a reload ends its window is reported, even if it's suppressed. So is one that's failing then, and goes on failing until it's down.
 12. A link that never fails `down_after` probes in a row never pages us, and earns no penalty.
 13. With `down_after` left out, or 1, each probe decides its link's state, and everything is as it was before there was a `down_after`.
+14. Within README.md's limits, sending notices never makes a healthy link look down.
 
 ## Other rules
 - A link's first state isn't a switch, and earns no penalty.
@@ -34,6 +35,7 @@ None.
 - Penalties go on decaying during a window. Setting the date doesn't change them, and a restart forgets them.
 - If a link's state changed during a window and it isn't suppressed, the new state is sent when the window ends, even if it's up.
 - A notice is retried for as long as the watcher runs, whatever the pager answers, and the link's later notices wait behind it in memory. Each try has 10 s, or until the link's next window begins if that's sooner. The delay doubles from 1 s to 1 minute, less some jitter, and a Retry-After is obeyed up to 10 minutes, except by the last try at a stop.
+- Every try waits for a turn, before its 10 s begin. Up to five go together, or 25 by plain http. First tries are taken in the order that they fell due, and so are retries, which get at least one turn in nine.
 - A notice that's being retried when a window begins is held until the window ends. Suppression holds nothing back that was raised before it began.
 - A post that leaves just before a window may arrive just after it has begun.
 - A further signal doesn't cut short the last try at a stop, or the wait for a stalled log. SIGKILL and SIGQUIT end the watcher at once, with nothing listed and any waiting log lines lost, and so does a second Ctrl-C that comes while probes are still being dropped.
@@ -50,5 +52,5 @@ None.
 - Removing a link drops any probe that's under way, and sends nothing. Its unsent notices are held by the windows that it had, including those yet to begin. If its name comes back, it's a new link whose notices queue behind those, and the new file's windows hold them all.
 - The old file's windows count up to a reload, and the new file's from then on. So a window that no longer covers a link ends at the reload, one that's extended has no end at its old time, and adding or deleting one that's over changes nothing.
 - If a reload ends a window while a probe is under way, the probe for that end waits for it, which takes one timeout at most.
-- A reload doesn't cut short the delay before a notice's next try. As at any window's end, a notice that was only being held goes within 1 s.
+- A reload doesn't cut short the delay before a notice's next try. As at any window's end, a notice that was only being held falls due within 1 s.
 - A penalty decays by the old half-life up to a reload, and by the new one afterward. Points that were earned aren't rescaled.

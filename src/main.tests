@@ -1279,6 +1279,26 @@ test "however notices fall due together, an https pager gets them all, and never
   })
 }
 
+test "a stop's last try doesn't wait for turns" {
+  https_pager_scene(() => {
+    watcher = start_backlog(site_names(40), :retry_after)
+    watcher.signal(:term)
+    expect watcher.wait_for_exit(100ms) == 0 and Peers.notices.size == 40
+  })
+}
+
+test "posts that hang hold up no other link's notice" {
+  https_pager_scene(() => {
+    set_peer("pager", :stall)
+    watcher = Draft { names: site_names(40) }.start()
+    wait(200ms)
+    set_peer("pager", :ok)
+    Draft { names: site_names(41) }.reload(watcher)
+    wait(50ms)
+    expect Peers.notices.map(notice => notice.link) == ["site40"]
+  })
+}
+
 // ## Several failures in a row
 
 const patient = Draft { down_after: 3 }

@@ -5,6 +5,7 @@ import web
 import ./maintenance
 import ./notice { Notice }
 import ./outbox { Outboxes }
+import ./pace
 import ./stop
 
 const attempt_timeout = 10s
@@ -24,6 +25,8 @@ pub fn from_env() -> Pager {
 pub fn Pager.address(self) -> Text {
   @api.site.address_of("/notices") else panic("/notices is a valid path")
 }
+
+pub fn Pager.is_https(self) -> Bool { @address().lower_ascii().starts_with("https:") }
 
 // Every attempt has the same key, so the pager can drop a repeat if its reply was lost.
 fn Pager.post(self, notice: Notice, timeout: Duration) -> web.SendResult {
@@ -86,11 +89,19 @@ pub fn Pager.deliver(self, notice: Notice) -> Bool {
     last time_for_try(notice.link) returned some(time)
       and limit == time
       and (after stop.sleep(_) returned _ { time_for_try called })
+      and (after pace.wait_for_turn(_) returned _ { time_for_try called })
       and after Pager.post(_, _, _) returned _ { time_for_try called }
   }
 
+  // Each try waits for a turn of its own, and doesn't save it for later.
+  claim before Pager.post(_, _, _) {
+    pace.wait_for_turn called
+      and (after stop.sleep(_) returned _ { pace.wait_for_turn called })
+      and after Pager.post(_, _, _) returned _ { pace.wait_for_turn called }
+  }
+
   // Log.line may wake the log's task, but it has no time limit, so its provider can't wait.
-  claim never uses tasks except [stop.sleep, stop.is_due, Pager.post, Log.line]
+  claim never uses tasks except [stop.sleep, stop.is_due, pace.wait_for_turn, Pager.post, Log.line]
 
   // It posts this notice alone, and never again once the pager has taken it.
   claim before Pager.post(_, posted, _) { posted == notice and not was_taken() }
@@ -102,11 +113,15 @@ pub fn Pager.deliver(self, notice: Notice) -> Bool {
 
   var failures = 0
   loop {
-    timeout = time_for_try(notice.link) else {
+    // A notice that a window holds takes no turns from the others.
+    while time_for_try(notice.link) is none {
       if not stop.sleep(1s) { return false }
-      continue
     }
 
+    pace.wait_for_turn(is_first_try: failures == 0)
+    if stop.is_due() { return false }
+
+    timeout = time_for_try(notice.link) else continue  // A window may have begun meanwhile.
     answer = @post(notice, timeout)
     if is_accepted(answer) { return true }
     if stop.is_due() { return false }

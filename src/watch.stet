@@ -4,6 +4,7 @@ import ./health
 import ./link { Probe }
 import ./notice { Notice }
 import ./outbox { Outboxes }
+import ./pace { Turns }
 import ./pager { Pager }
 import ./pool
 import ./roster { Key, Links }
@@ -15,20 +16,25 @@ pub const last_call = 5s
 // Watches every link until it's canceled. Probing never waits for the pager. The notices wait in
 // the link's outbox, and go out in order.
 pub fn run(pager: Pager) {
-  _ = tasks.all(
-    () => pool.run(
-      outbox.needs_sender,
-      () => Outboxes.next_to_start(),
-      first => send_from(first, pager),
-    ),
-    () => pool.run(roster.changed, () => Links.next_to_start(), key => watch_link(key)),
-  )
+  with Turns = pace.steady(pager.is_https()) {
+    _ = tasks.all(
+      () => pool.run(
+        outbox.needs_sender,
+        () => Outboxes.next_to_start(),
+        first => send_from(first, pager),
+      ),
+      () => pool.run(roster.changed, () => Links.next_to_start(), key => watch_link(key)),
+    )
+  }
 }
 
 // Gives the pager a last chance at the outboxes, and returns the notices that it didn't accept.
 pub fn last_try(pager: Pager) -> List<Notice> {
   backlogs = Outboxes.backlogs()
-  unsent = tasks.uncanceled(last_call, () => tasks.map(backlogs, backlog => flush(backlog, pager)))
+  unsent = with Turns = pace.unlimited() {
+    tasks.uncanceled(last_call, () => tasks.map(backlogs, backlog => flush(backlog, pager)))
+  }
+
   unsent.flat_map(notices => notices)
 }
 
