@@ -322,6 +322,12 @@ fn check(file: Str) -> CommandResult {
 test "--check refuses a bad file just as startup does" {
   (part, mistake, culprit) = each(
     (`["york"]`, `["bath"]`, "bath"),
+    (`["york"]`, "null", "links"),
+    (
+      `["york"]}`,
+      `["york"]}, {"start": "2027-03-02T01:00:00Z", "end": "2027-03-02T03:00:00Z", "links": null}`,
+      "links",
+    ),
     ("}]\n}", "}", "ends too soon"),
     ("15m", "0s", "half_life"),
     ("8082/health", "8082/a/../health", "york"),
@@ -1023,6 +1029,20 @@ test "no part of a refused file takes effect" {
     expect told("leeds") == "up first_probe, down switched" and not Peers.probes.has("hull")
     watcher.signal(:term)
     expect watcher.wait_for_exit(500ms) == 0
+  })
+}
+
+test "an open window whose links are null is refused at a reload, and quiets nothing" {
+  scene(() => {
+    watcher = Draft {}.start()
+    Draft { windows: [window(-1m, 1h).replace(`["leeds"]`, "null")] }.reload(watcher)
+    wait(50ms)
+    expect watcher.stderr().lines().last() is some(line)
+      and line.starts_with("reload refused: ")
+      and line.contains("links")
+
+    answer("leeds", "_")
+    expect told("leeds") == "up first_probe, down switched"
   })
 }
 
