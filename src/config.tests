@@ -121,6 +121,38 @@ test "a misspelled field is refused, so it can't widen a window to every link" {
   expect complaint(`"links": ["york"]`, `"link": ["york"]`).contains("link isn't allowed here")
 }
 
+// Returns every tree that's this one with a single value, at any depth, made null.
+fn with_one_null(tree: json.Tree) -> List<json.Tree> {
+  var trees: List<json.Tree> = [:null]
+  match tree {
+    :list(items) => for at, item in items {
+      for changed in with_one_null(item) {
+        var others = items
+        others[at] = changed
+        trees.push(:list(others))
+      }
+    }
+    :object(fields) => for at, name in fields.names {
+      for changed in with_one_null(fields.values[at]) {
+        var object = tree
+        _ = object.put(name, changed)
+        trees.push(object)
+      }
+    }
+    else => {}
+  }
+
+  trees
+}
+
+test "a null is refused wherever it is, and never taken for a field that's left out" {
+  whole = json.encode(json.decode<File>(example))  // This writes out the defaults too.
+  expect complaint(example, whole) == "accepted"
+  for tree in with_one_null(json.decode<json.Tree>(whole)) {
+    expect complaint(example, tree.json()) != "accepted"
+  }
+}
+
 test "a file with no links is refused" {
   (before, _) = example.cut_text(`"links"`)
   expect load(before + `"links": []}`) fails Invalid { .. }
