@@ -46,9 +46,11 @@ data DampingEntry is Json {
 type Name = Text where not it.is_blank(), "can't be blank"
 data LinkEntry is Json { name: Name, url: Text }
 
-// A window with no `links` is for all of them.
-data WindowEntry is Json { start: Moment, end: Moment, links: List<Text>? = none }
+// A window with no `links` is for all of them. A null is refused, as it may be a script's mistake.
+data WindowEntry { start: Moment, end: Moment, links: List<Text>? = none }
   where start < end, "a window must end after it starts"
+
+WindowEntry is Json { null_is_none = false }
 
 // A file, and those of its urls that the program may now connect to.
 pub data Loaded { file: File, allowed: Map<Text, Setting> }
