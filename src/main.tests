@@ -314,6 +314,19 @@ test "--check takes a file with down_after" {
   })
 }
 
+test "--check takes a penalty just under suppress_above, a long timeout, or a window for all links" {
+  (part, replacement, windows) = each(
+    ("1000", "2499", 1),
+    (`"10s", "timeout": "3s"`, `"60s", "timeout": "30s"`, 1),
+    (`["york"]}`, `["york"]}, {"start": "2027-03-02T01:00:00Z", "end": "2027-03-02T03:00:00Z"}`, 2),
+  )
+
+  scenarios.run(main, autostart: false, () => {
+    expect check(two_links.replace(part, replacement))
+      == CommandResult { stdout: "ok: links 2, windows {windows}\n" }
+  })
+}
+
 fn check(file: Str) -> CommandResult {
   write_file("links.json", file)
   run_command("--check links.json")
@@ -330,6 +343,8 @@ test "--check refuses a bad file just as startup does" {
     ),
     ("}]\n}", "}", "ends too soon"),
     ("15m", "0s", "half_life"),
+    ("1000", "3000", "penalty must be less than suppress_above"),
+    ("1000", "2500", "penalty must be less than suppress_above"),
     ("8082/health", "8082/a/../health", "york"),
     (`"3s"`, `"3s", "down_after": 0`, "down_after"),
     (`"3s"`, `"3s", "down_after": -1`, "down_after"),
@@ -1032,14 +1047,17 @@ test "no part of a refused file takes effect" {
   })
 }
 
-test "an open window whose links are null is refused at a reload, and quiets nothing" {
+test "a penalty of 3000, or a window whose links are null, is refused at a reload and hides nothing" {
   scene(() => {
     watcher = Draft {}.start()
-    Draft { windows: [window(-1m, 1h).replace(`["leeds"]`, "null")] }.reload(watcher)
-    wait(50ms)
-    expect watcher.stderr().lines().last() is some(line)
-      and line.starts_with("reload refused: ")
-      and line.contains("links")
+    for_null = Draft { windows: [window(-1m, 1h).replace(`["leeds"]`, "null")] }
+    for (draft, culprit) in [(Draft { penalty: 3000 }, "suppress_above"), (for_null, "links is")] {
+      draft.reload(watcher)
+      wait(25ms)
+      expect watcher.stderr().lines().last() is some(line)
+        and line.starts_with("reload refused: ")
+        and line.contains(culprit)
+    }
 
     answer("leeds", "_")
     expect told("leeds") == "up first_probe, down switched"
