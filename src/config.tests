@@ -1,6 +1,7 @@
 import system { FakeDisk }
 import web
 import ./health
+import ./link { Link, Probe }
 
 const example = """
   \{
@@ -73,6 +74,24 @@ test "numbers that can't work are refused" {
   expect complaint("15m", each("0s", "-1m", "15", "soon")).contains("damping.half_life")
   expect complaint("30s", "0s").contains("probe.interval")
   expect complaint(`"30s"`, `"30s", "timeout": "0s"`).contains("probe.timeout")
+}
+
+test "whatever damping numbers are accepted, a steady link's first outage is paged" (
+  penalty: Points,
+  upper: Points,
+  lower: Points,
+) {
+  numbers = `"penalty": 1000, "half_life": "15m", "suppress_above": 2000, "resume_below": 750`
+  drawn = "\"penalty\": {penalty}, \"half_life\": \"15m\", \"suppress_above\": {upper}, \"resume_below\": {lower}"
+  config = load(example.replace(numbers, drawn)) catch _ {
+    expect penalty >= upper or lower >= upper
+    return
+  }
+
+  var steady = Link.new([], Clock.now())
+  good = Probe { state: :up, finished: Clock.now(), tick: Clock.monotonic() }
+  expect steady.observe(good, config.policy, 1) == :first_probe
+  expect steady.observe(Probe { ..good, state: :down }, config.policy, 1) == :switched
 }
 
 test "a mistake in a link or a window is refused" {
