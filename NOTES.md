@@ -44,7 +44,7 @@ None.
 - The reason for not starting also waits 5 s at most for a stalled log.
 - If this machine has no socket for a probe, that's logged and the link keeps its state and its count of failures. The watcher doesn't start unless it may open 64 files, and enough for each link to have a probe and a post hanging. Each of those takes one file if its host is a numeric address, and five if it's a name.
 - A reload's check of open files also counts one post for each removed link that has unsent notices. So close to the limit, while the pager is failing, it can refuse a file that a restart would accept.
-- The config is refused if it has an unknown field, a `null` anywhere, no links, two links with one name, a `url` that can't be sent (as with `..` in its path), or a window that names no link or an unknown one. Its numbers and times must be above 0, and `resume_below` must be under `suppress_above`. `down_after` has to be written with no point or exponent, so `3.0` is refused, and be under 2^63.
+- The config is refused if it has an unknown field, a `null` anywhere, no links, two links with one name, a `url` that can't be sent (as with `..` in its path), or a window that names no link or an unknown one. Its numbers and times must be above 0, and `penalty` and `resume_below` must both be under `suppress_above`. `down_after` has to be written with no point or exponent, so `3.0` is refused, and be under 2^63.
 - A reload takes effect all at once, when its file has been read and checked. A signal that comes during startup is acted on once the watch has begun. A read that hangs, as on a dead mount, holds up later reloads, but not the watch or a stop.
 - A link that a reload keeps has the same state, count of failures, last notice, penalty, suppression and unsent notices, even with a new url. A probe that's under way keeps its url and timeout, and is judged by the new damping numbers and `down_after`.
 - A new `down_after` changes no link's state by itself. If a link's count has already reached it, the next failure makes it down.

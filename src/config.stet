@@ -41,7 +41,9 @@ data DampingEntry is Json {
   half_life: Text,
   suppress_above: Points,
   resume_below: Points,
-} where resume_below < suppress_above, "resume_below must be less than suppress_above"
+}
+  where resume_below < suppress_above, "resume_below must be less than suppress_above",
+    penalty < suppress_above, "penalty must be less than suppress_above"
 
 type Name = Text where not it.is_blank(), "can't be blank"
 data LinkEntry is Json { name: Name, url: Text }

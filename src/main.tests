@@ -1014,15 +1014,15 @@ test "a removed link is never probed again, and its notices are still delivered 
 
 test "a new half-life applies to what's left of a penalty" {
   scene(() => {
-    draft = Draft { penalty: 4000, half_life: 10s }
+    draft = Draft { penalty: 2000, half_life: 10s }
     watcher = draft.start()
-    set_peer("leeds", :down)
-    wait(10.1s)
+    answer("leeds", "_^")  // The penalty is 3,866 at 2 s, and half of that at the reload.
+    wait(9.1s)
     Draft { ..draft, half_life: 20s }.reload(watcher)
-    wait(28.9s)
-    expect told("leeds") == "up first_probe"
+    wait(27.9s)
+    expect told("leeds") == "up first_probe, down switched"
     wait(200ms)
-    expect told("leeds") == "up first_probe, down suppression_lifted"
+    expect told("leeds") == "up first_probe, down switched, up suppression_lifted"
   })
 }
 
@@ -1394,7 +1394,7 @@ test "a link goes down as its third failure finishes, whatever their causes, and
 
 test "a new link's first notice waits for a good probe or a third failure, and earns no penalty" {
   scene(() => {
-    draft = Draft { ..patient, penalty: 3000 }  // One penalty would suppress a link.
+    draft = Draft { ..patient, penalty: 2000 }  // A second penalty would suppress a link.
     draft.write()
     set_peer("leeds", :down)
     set_peer("york", :down)
@@ -1407,6 +1407,11 @@ test "a new link's first notice waits for a good probe or a third failure, and e
     expect Peers.notices.size == 2 and not watcher.stderr().contains("suppressed")
     expect logged_of(watcher, "leeds") == "{two_failures}, is up"
     expect logged_of(watcher, "york") == "{two_failures}, is down"
+
+    set_peer("york", :ok)
+    answer("leeds", "___")
+    expect told("leeds") == "up first_probe, down switched"
+    expect told("york") == "down first_probe, up switched"
   })
 }
 
