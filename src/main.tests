@@ -262,6 +262,16 @@ test "it doesn't start without the pager's address and token" {
   })
 }
 
+const needs_https = "linkwatch: PAGER_URL has to be https unless it's on this machine\n"
+
+test "an http pager on another machine is refused, in words that the team can act on" {
+  variables: [Str] = ["PAGER_URL=http://pager.invalid", "PAGER_TOKEN=placeholder-token"]
+  scenarios.run(main, autostart: false, settings: variables, () => {
+    write_config(["leeds"])
+    expect run_command("links.json") == CommandResult { exit_code: 2, stderr: needs_https }
+  })
+}
+
 // ## Checking a file
 
 const two_links = """
