@@ -272,6 +272,21 @@ test "an http pager on another machine is refused, in words that the team can ac
   })
 }
 
+test "whatever is wrong with the pager's settings, the message names no function or token" {
+  scheme = each("http", "HTTP", "ws", "https", "ftp")
+  (host, is_local) = each(("pager.invalid", false), ("10.0.0.1:80", false), ("[::1]:8080", true))
+  token = each("placeholder-token", "Bearer placeholder-token")
+  variables: [Str] = ["PAGER_URL={scheme}://{host}", "PAGER_TOKEN={token}"]
+  scenarios.run(main, autostart: false, settings: variables, () => {
+    write_config(["leeds"], [window(-1h, 1h)])  // so that nothing is posted
+    watcher = start_command("links.json")
+    wait(1s)
+    said = watcher.stderr()
+    expect not said.contains("web.") and not said.contains("placeholder-token")
+    expect (said == needs_https) == (scheme is "http" | "HTTP" | "ws" and not is_local)
+  })
+}
+
 // ## Checking a file
 
 const two_links = """
