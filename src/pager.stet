@@ -1,7 +1,9 @@
 // The paging service. README.md describes its API.
 import backoff
 import json
+import settings
 import web
+import ./config { Invalid }
 import ./maintenance
 import ./notice { Notice }
 import ./outbox { Outboxes }
@@ -19,6 +21,13 @@ pub type Pager { api: web.Client }
 
 // The token goes only to this URL's host, and never to a site.
 pub fn from_env() -> Pager {
+  // The client would refuse this too, but with advice that's meant for a programmer.
+  if settings.url("PAGER_URL") is some(url) {
+    _ = web.origin_for_secrets(url) catch _ {
+      fail Invalid { reason: "PAGER_URL has to be https unless it's on this machine" }
+    }
+  }
+
   Pager { api: web.from_env(url: "PAGER_URL", bearer: "PAGER_TOKEN") }
 }
 
