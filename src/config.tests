@@ -128,6 +128,7 @@ test "an address is accepted just when a probe can be sent to it" (pieces: List<
   with Http = web.FakeHttp {} {
     expect (complaint("http://leeds.example/health", address) == "accepted")
       == (health.ask(url, 3s) is :response(_))
+    expect Http.sent.all(request => request.url == address)
   }
 }
 

@@ -5,18 +5,24 @@ import ./link { State }
 // Each call has a connection of its own, and the status alone decides, so a site can't hold a probe
 // with an endless body.
 pub fn ask(url: Url, timeout: Duration) -> web.SendResult {
-  claim before web.send(to, request) {
-    to == url
+  claim before web.Client.send(client, path, request) {
+    last web.site(url) returned site
+      and identical(client, web.Client { site, network: web.Network { connect_timeout: timeout } })
+      and path == "/"
       and request.method == "GET"
       and request.timeout == timeout
       and request.status_only
       and request.max_redirects == 0
   }
 
-  claim never uses network except [web.send]
-  claim last web.send returned answer and identical(answer, result)
+  claim never uses network except [web.Client.send]
+  claim web.site failed _ or (last web.Client.send returned answer and identical(answer, result))
 
-  web.send(url, web.Request { timeout, status_only: true })
+  site = web.site(url) catch e { return :invalid("{e}") }  // The config has no such url.
+
+  // Without this a TLS handshake would have 10 s at most. It can't be given more than 25 s.
+  network = web.Network { connect_timeout: timeout }
+  web.Client { site, network }.send("/", web.Request { timeout, status_only: true })
 }
 
 // Returns none if the answer says nothing about the link: the watcher is stopping, or this machine
