@@ -1286,6 +1286,48 @@ test "whatever fails, an outage whose window a reload deletes is the last thing 
   })
 }
 
+// ## A timeout that's longer than a window
+
+// A second penalty would suppress leeds.
+const unhurried = Draft { names: ["leeds"], timeout: 30s, penalty: 2000 }
+
+// Returns what the team has been told, with the second after `start` at which each was raised.
+fn told_with_times(start: Moment) -> Text {
+  Peers.notices
+    .map(notice => "{(notice.at - start).seconds()} {notice.state.name} {notice.reason.name}")
+    .join(", ")
+}
+
+test "a link is probed each second up to a short window, so an outage before it is paged" {
+  scene(() => {
+    (start, since) = (Clock.now(), checkpoint())
+    _ = Draft { ..unhurried, penalty: 1000, windows: [window(30s, 40s)] }.start()
+    answer("leeds", "^".repeat(11) + "_".repeat(12) + "^".repeat(20))
+    expect probe_times(since, "leeds").first_items(31) == List.filled_by(30, at => at) + [40]
+    expect told_with_times(start) == "0 up first_probe, 12 down switched, 24 up switched"
+  })
+}
+
+test "a probe that hangs right through a window is in it, and the probe for its end follows" {
+  is_mended = each(true, false)
+  scene(() => {
+    start = Clock.now()
+    _ = Draft { ..unhurried, windows: [window(30s, 40s)] }.start()
+    wait(27.6s)
+    set_peer("leeds", :stall)
+    wait(6.5s)
+    if is_mended { set_peer("leeds", :ok) }
+    wait(55.5s)
+    heard = if is_mended { "0 up first_probe" } else { "0 up first_probe, 89 down window_ended" }
+    expect told_with_times(start) == heard
+
+    // It earned no penalty, so its next switch is sent.
+    set_peer("leeds", if is_mended { :down } else { :ok })
+    wait(30s)
+    expect told("leeds").ends_with("switched")
+  })
+}
+
 // ## A backlog of notices
 
 fn https_pager_scene(story: fn()) {
