@@ -72,9 +72,14 @@ pub fn Link.reload(
 
 pub fn Link.start_probe(edit self, now: Moment) { @calendar.start_probe(now) }
 
+// Says whether the probe was under way at any moment of a window, which may be an earlier file's.
 spec fn is_in_window(link: Link, probe: Probe) -> Bool {
   link.calendar.latest is :during
-    or any window in link.calendar.windows { window.start <= probe.finished < window.end }
+    or link.calendar.owed_end is not none
+    or any window in link.calendar.windows {
+      window.start <= probe.finished < window.end
+        or link.calendar.since < window.end <= probe.finished
+    }
 }
 
 // Takes in the probe that was last started. If the team has to be told the link's state, this
@@ -203,6 +208,7 @@ spec fn is_clear_outage(windows: [Window], attempts: [Attempt]) -> Bool {
     attempt.probe.state is :down and not any window in windows {
       window.start <= attempt.started < window.end
         or window.start <= attempt.probe.finished < window.end
+        or attempt.started < window.end <= attempt.probe.finished
     }
   }
 }

@@ -40,11 +40,14 @@ pub fn Schedule.pause(self, calendar: Calendar, now: Moment, tick: MonotonicTime
 
   claim if calendar.owed_end is some(end) { result <= max(end - now + @place.lag, 0s) }
 
-  // Only a window's end moves a probe from its turn, and by one timeout and its lag at most.
+  // Only the end of a window that has begun by a probe's turn moves it, and by one timeout and its
+  // lag at most.
   claim 0s <= result <= max(@due - tick, 0s) + @timeout + @place.lag
   claim result == max(@due - tick, 0s)
     or any window in calendar.windows {
-      window.end > calendar.since and result == max(window.end - now + @place.lag, 0s)
+      window.end > calendar.since
+        and window.start - now <= max(@due - tick, 0s)
+        and result == max(window.end - now + @place.lag, 0s)
     }
     or (calendar.owed_end is some(end) and result == max(end - now + @place.lag, 0s))
 
