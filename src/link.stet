@@ -139,8 +139,12 @@ pub fn Link.observe(edit self, probe: Probe, policy: Policy, down_after: DownAft
 
   // The next probe is judged against this one.
   claim @calendar.latest == if in_window { :during } else { :clear }
-  claim @calendar.windows == old @calendar.windows and @calendar.since == old @calendar.since
-  claim @calendar.owed_end == old @calendar.owed_end
+  claim @calendar.windows == old @calendar.windows
+  claim if maintenance.covers(@calendar.windows, probe.finished) {
+    @calendar.since == probe.finished and @calendar.owed_end is none
+  } else {
+    @calendar.since == old @calendar.since and @calendar.owed_end == old @calendar.owed_end
+  }
 
   phase = @calendar.finish_probe(probe.finished)
   (last_state, was_suppressed) = (@state, @damper.is_suppressed)
@@ -313,6 +317,7 @@ pub proof fn lost_probes_cost_nothing(
 
   if attempts.first() is some(first) {
     (watched, _) = after_attempt(link, first, policy, down_after)
+    rest_never_fails_in_a_row(down_after, link.failures, attempts)
     lost_probes_cost_nothing(watched, attempts[1..], policy, down_after)
   }
 }
@@ -322,6 +327,15 @@ spec fn never_fails_in_a_row(count: Int, earlier: Int, attempts: [Attempt]) -> B
   every end in 0..attempts.size {
     earlier + end + 1 < count
       or any at in 0..=end { end - at < count and attempts[at].probe.state is :up }
+  }
+}
+
+proof fn rest_never_fails_in_a_row(count: Int, earlier: Int, attempts: [Attempt]) {
+  require attempts.size > 0, earlier >= 0, never_fails_in_a_row(count, earlier, attempts)
+  claim if attempts[0].probe.state is :up {
+    never_fails_in_a_row(count, 0, attempts[1..])
+  } else {
+    earlier + 1 < count and never_fails_in_a_row(count, earlier + 1, attempts[1..])
   }
 }
 

@@ -1328,6 +1328,17 @@ test "a probe that hangs right through a window is in it, and the probe for its 
   })
 }
 
+test "a probe that hangs through one window and into the next delays the report no further" {
+  scene(() => {
+    start = Clock.now()
+    _ = Draft { ..unhurried, windows: [window(30s, 40s), window(55s, 62s)] }.start()
+    wait(27.6s)
+    set_peer("leeds", :stall)
+    wait(100s)
+    expect told_with_times(start) == "0 up first_probe, 92 down window_ended"
+  })
+}
+
 // ## A backlog of notices
 
 fn https_pager_scene(story: fn()) {

@@ -47,7 +47,9 @@ pub fn next_end(windows: [Window], moment: Moment) -> Moment? {
 // A link's windows, and how its probes stand to them.
 pub type Calendar {
   pub readonly windows: List<Window>,
-  pub readonly since: Moment,  // the start of the watch, the last probe's start or the last reload
+
+  // The start of the watch, the last reload, or the last probe's start, or its finish in a window.
+  pub readonly since: Moment,
 
   // The first end of an earlier file's window that no probe has followed yet.
   pub readonly owed_end: Moment? = none,
@@ -90,15 +92,33 @@ pub fn Calendar.start_probe(edit self, now: Moment) {
   @owed_end = none
 }
 
-// A probe that began in a window says nothing about the link after it, and one that finished in a
-// window may have been spoiled by the work. So both count as `during`. If a probe finds nothing,
-// leave this out, and the next one takes its place as the first after a window.
+// A probe that was under way at any moment of a window may have been spoiled by the work, and says
+// nothing about the link after it. So it counts as `during`. If a probe finds nothing, leave this
+// out, and the next one takes its place as the first after a window.
 pub fn Calendar.finish_probe(edit self, now: Moment) -> Phase {
-  claim result == if covers(@windows, now) { :during } else { old @latest }
-  claim self == Calendar { ..old self, latest: if result is :during { :during } else { :clear } }
+  spec met_window = covers(old @windows, now)
+    or (old @owed_end) is not none
+    or any window in old @windows { old @since < window.end <= now }
 
-  phase: Phase = if covers(@windows, now) { :during } else { @latest }
+  claim result == if met_window { :during } else { old @latest }
+  claim @latest == if result is :during { :during } else { :clear }
+  claim @windows == old @windows
+  claim if covers(@windows, now) {
+    @since == now and @owed_end is none
+  } else {
+    @since == old @since and @owed_end == old @owed_end
+  }
+
+  is_in_window = covers(@windows, now)
+  phase: Phase = if is_in_window or @end_by(now) is not none { :during } else { @latest }
   @latest = if phase is :during { :during } else { :clear }
+
+  // No probe fitted between this window and any earlier one, so they count as one.
+  if is_in_window {
+    @since = now
+    @owed_end = none
+  }
+
   phase
 }
 

@@ -34,6 +34,10 @@ test "a probe that runs over either edge of a window is during it" {
   expect phase_at(windows, 15, 19, 21) == :during
 }
 
+test "a probe that runs over the whole of a window is during it" {
+  expect phase_at([between(10, 20)], 5, 9, each(20, 21)) == :during
+}
+
 test "a window that falls between two probes isn't missed" {
   expect phase_at([between(10, 11)], 5, 15, 16) == :ended
 }
@@ -93,7 +97,8 @@ test "a probe that's under way starts by the old windows, and finishes by the ne
     ([between(10, 60)], [], :during, :ended),
     ([], [between(10, 17)], :during, :ended),
     ([], [between(10, 15)], :clear, :clear),
-    ([between(15, 60)], [], :clear, :ended),
+    ([between(15, 60)], [], :during, :ended),
+    ([], [between(10, 16)], :during, :ended),
   )
 
   var calendar = Calendar.new(before, minute(0))

@@ -30,8 +30,8 @@ pub fn Schedule.new(
   Schedule { interval, timeout, place, due: tick + place.offset }
 }
 
-// Returns how long to wait for the next probe. One that might still be hanging when a window ends
-// is put off until then, so that the link is seen as the window left it.
+// Returns how long to wait for the next probe. One that would begin in a window, and might still be
+// hanging when that ends, is put off until then, so that the link is seen as the window left it.
 pub fn Schedule.pause(self, calendar: Calendar, now: Moment, tick: MonotonicTime) -> Duration {
   // It never sleeps more than its lag past the end of a window that no probe has followed yet.
   claim every window in calendar.windows {
@@ -53,6 +53,10 @@ pub fn Schedule.pause(self, calendar: Calendar, now: Moment, tick: MonotonicTime
 
   until_due = max(@due - tick, 0s)
   end = calendar.next_end() else return until_due
+  if calendar.windows.any(window => window.end == end and window.start - now > until_due) {
+    return until_due
+  }
+
   if end - now <= until_due + @timeout { max(end - now + @place.lag, 0s) } else { until_due }
 }
 
