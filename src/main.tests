@@ -1339,6 +1339,27 @@ test "a probe that hangs through one window and into the next delays the report 
   })
 }
 
+// ## Windows that touch or overlap
+
+test "windows that touch or overlap have one end, and one probe for it" {
+  (second_start, is_reversed) = (each(2s, 5s), each(false, true))
+  scene(() => {
+    start = Clock.now()
+    windows: List<Text> = [window(700ms, 5s), window(second_start, 5.5s)]
+    _ = Draft {
+      names: ["leeds"],
+      timeout: 3s,
+      windows: if is_reversed { windows.reversed() } else { windows },
+    }.start()
+
+    wait(600ms)
+    set_peer("leeds", :stall)
+    wait(15s)
+    expect told("leeds") == "up first_probe, down window_ended"
+    expect 8.5s <= Peers.notices[1].at - start < 8.6s
+  })
+}
+
 // ## A backlog of notices
 
 fn https_pager_scene(story: fn()) {
