@@ -505,9 +505,12 @@ test "a pager that fails at random gets each link's notices once, and in order" 
 
 // Returns a window for one link, by its times from now.
 fn window(start: Duration, end: Duration, name: Str = "leeds") -> Text {
-  now = Clock.now()
+  window_from(Clock.now(), start, end, name)
+}
+
+fn window_from(origin: Moment, start: Duration, end: Duration, name: Str = "leeds") -> Text {
   names: List<Text> = [name]
-  json.object().put("start", now + start).put("end", now + end).put("links", names).finish()
+  json.object().put("start", origin + start).put("end", origin + end).put("links", names).finish()
 }
 
 test "a window quiets its own link, and an outage that outlasts it is reported as it ends" {
@@ -1341,11 +1344,14 @@ test "a probe that hangs through one window and into the next delays the report 
 
 // ## Windows that touch or overlap
 
+// A scene's sleeps end on a millisecond, so one could end just before a window that didn't.
+fn this_millisecond() -> Moment { Moment.from_ms(Clock.now().ms()) }
+
 test "windows that touch or overlap have one end, and one probe for it" {
   (second_start, is_reversed) = (each(2s, 5s), each(false, true))
   scene(() => {
-    start = Clock.now()
-    windows: List<Text> = [window(700ms, 5s), window(second_start, 5.5s)]
+    start = this_millisecond()
+    windows: List<Text> = [window_from(start, 700ms, 5s), window_from(start, second_start, 5.5s)]
     _ = Draft {
       names: ["leeds"],
       timeout: 3s,
@@ -1357,6 +1363,60 @@ test "windows that touch or overlap have one end, and one probe for it" {
     wait(15s)
     expect told("leeds") == "up first_probe, down window_ended"
     expect 8.5s <= Peers.notices[1].at - start < 8.6s
+  })
+}
+
+// A window, as the first of the half seconds that it covers, and how many it does.
+type Slot = Int where 0 <= it <= 12
+type SlotCount = Int where 1 <= it <= 6
+type Spans = List<(Slot, SlotCount)> where it.size <= 4
+
+// Returns the same half seconds, as the fewest spans.
+fn fewest_spans(spans: Spans) -> List<(Int, Int)> {
+  var fewest = List<(Int, Int)>(), count = 0
+  for slot in 0..20 {
+    if spans.any(((first, length)) => first <= slot < first + length) {
+      count += 1
+    } else if count > 0 {
+      fewest.push((slot - count, count))
+      count = 0
+    }
+  }
+
+  fewest
+}
+
+// Watches leeds for 16 s, and returns the quarter second of each of its probes and notices.
+fn watch_through(spans: [(Int, Int)], fails_at: Slot, fault: Health) -> List<Text> {
+  (start, since, earlier) = (this_millisecond(), checkpoint(), Peers.notices.size)
+  windows = spans.map(((first, count)) => {
+    window_from(start, 250ms + 500ms * first, 250ms + 500ms * (first + count))
+  })
+
+  set_peer("leeds", :ok, optional: true)
+  watcher = Draft { names: ["leeds"], timeout: 3s, windows }.start()
+  wait(500ms * fails_at)
+  set_peer("leeds", fault.response, optional: true)
+  wait(start + 16.1s - Clock.now())
+  watcher.signal(:term)
+  expect watcher.wait_for_exit(1s) == 0
+
+  since.outgoing_calls("GET").map(call => "{(call.at - since.since) / 250} probe")
+    + Peers.notices[earlier..].map(notice => {
+      "{(notice.at - start).ms() / 250} {notice.state.name} {notice.reason.name}"
+    })
+}
+
+test "however its maintenance is split into windows, a link's probes and notices are the same" (
+  spans: Spans,
+  fails_at: Slot,
+  fault: Health,
+) {
+  scene(() => {
+    _ = peer_address("leeds")
+    as_drawn =
+      watch_through(spans.map(((first, count)) => (Int(first), Int(count))), fails_at, fault)
+    expect as_drawn == watch_through(fewest_spans(spans), fails_at, fault)
   })
 }
 
