@@ -19,6 +19,7 @@ None.
 13. With `down_after` left out, or 1, each probe decides its link's state, and everything is as it was before there was a `down_after`.
 14. Within README.md's limits, sending notices never makes a healthy link look down.
 15. A window that hasn't begun never costs a link a probe.
+16. A link's probes and notices are the same whether its maintenance is written as one window, or as several that touch or overlap.
 
 ## Other rules
 - A link's first state isn't a switch, and earns no penalty.
@@ -29,7 +30,7 @@ None.
 - The switch that begins suppression isn't sent, so the last notice may say "up" while a suppressed link is down. The penalty has no ceiling, so the worse a link flaps, the longer that lasts.
 - The links' probes are spread evenly across the interval, so the last link's first probe is almost one interval after the start.
 - Links are probed during their windows too, and once more as each window ends. Those probes are 5 ms apart, in the file's order, or closer if that would take over an interval. So the 200th link's is 1 s after the end, and an outage that's over by then isn't reported. A turn that falls in a window, and whose probe might still be hanging at its end, is put off until then. A probe that began before the window may delay the one for its end, by one timeout at most. So may the probe for an earlier window's end.
-- A window includes its start, and not its end. Windows that touch or overlap count as one.
+- A window includes its start, and not its end.
 - Two windows also count as one if no probe fits between them. So a link that hangs through a gap of a few seconds is only reported if it's still down after the second. So is one that's failing as the first ends, but isn't down until the second has begun.
 - An outage is reported again when its window ends, even if it was reported before the window.
 - A probe that's under way at any moment of a window is in it. A switch that the first probe after a window finds earns no penalty, and nor does one at the end of a run of failures that includes that probe.

@@ -82,16 +82,12 @@ pub fn read(path: Path, takes_turns: Bool) -> Loaded {
 
 pub fn Loaded.check(self) -> Config { @file.check(@allowed) }
 
-// Says whether `windows` has every entry that's for the named link, and nothing else.
+// Says whether `windows` cover just the moments that the named link's entries do, and none touch.
 spec fn are_windows_of(name: Str, entries: [WindowEntry], windows: [Window]) -> Bool {
-  (every entry in entries {
-    if entry.is_for(name) {
-      any window in windows { entry.has_times_of(window) }
-    }
-  })
-    and every window in windows {
-      any entry in entries { entry.is_for(name) and entry.has_times_of(window) }
-    }
+  maintenance.are_apart(windows) and every moment: Moment {
+    maintenance.is_covered(windows, moment)
+      == any entry in entries { entry.is_for(name) and entry.start <= moment < entry.end }
+  }
 }
 
 spec fn WindowEntry.is_for(self, name: Str) -> Bool {
@@ -100,10 +96,6 @@ spec fn WindowEntry.is_for(self, name: Str) -> Bool {
   } else {
     true
   }
-}
-
-spec fn WindowEntry.has_times_of(self, window: Window) -> Bool {
-  window.start == @start and window.end == @end
 }
 
 fn File.check(self, allowed: Map<Text, Setting>) -> Config {
@@ -181,11 +173,13 @@ fn WindowEntry.booking(self) -> Booking {
 }
 
 fn windows_of(name: Str, bookings: [Booking]) -> List<Window> {
-  bookings.filter_map(booking => if booking.links is not some(names) or names.has(name) {
+  own = bookings.filter_map(booking => if booking.links is not some(names) or names.has(name) {
     booking.window
   } else {
     none
   })
+
+  maintenance.merged(own)
 }
 
 fn period(field: Str, text: Str) -> Period {

@@ -64,8 +64,8 @@ test "a window may name several links, and a link may have many windows" {
   extra =
     `{"start": "2027-03-03T01:00:00Z", "end": "2027-03-03T04:00:00Z", "links": ["york", "leeds"]}`
   sites = load(example.replace(`"windows": [`, `"windows": [` + extra + ",")).sites
-  expect sites[0].windows.map(window => window.end - window.start) == [3h, 2h]
-  expect sites[1].windows.map(window => window.end - window.start) == [3h, 1h, 2h]
+  expect sites[0].windows.map(window => window.end - window.start) == [2h, 3h]
+  expect sites[1].windows.map(window => window.end - window.start) == [1h, 2h, 3h]
 }
 
 test "numbers that can't work are refused" {

@@ -1,4 +1,5 @@
-// Maintenance windows. They may be in any order, and may overlap or touch.
+// Maintenance windows. A file's may be in any order, and may overlap or touch, so they're merged as
+// it's read.
 
 // A window includes its start, and not its end.
 pub data Window { start: Moment, end: Moment } where start < end
@@ -10,6 +11,44 @@ pub fn covers(windows: [Window], moment: Moment) -> Bool {
   claim result == any window in windows { window.start <= moment < window.end }
 
   windows.any(window => window.start <= moment < window.end)
+}
+
+// Says whether the windows are in order, with a gap after each.
+pub spec fn are_apart(windows: [Window]) -> Bool {
+  every later in 0..windows.size {
+    every earlier in 0..later { windows[earlier].end < windows[later].start }
+  }
+}
+
+pub spec fn is_covered(windows: [Window], moment: Moment) -> Bool {
+  any window in windows { window.start <= moment < window.end }
+}
+
+// Joins the windows that touch or overlap, so that each stretch of maintenance has one end.
+pub fn merged(windows: [Window]) -> List<Window> {
+  claim every moment: Moment { is_covered(result, moment) == is_covered(windows, moment) }
+  claim are_apart(result)
+
+  in_order = windows.sorted_by(window => window.start)
+  var joined = List<Window>()
+  for at, window in in_order {
+    invariant are_apart(joined)
+    invariant every moment: Moment {
+      is_covered(joined, moment) == is_covered(in_order[..at], moment)
+    }
+
+    invariant every done in joined {
+      every rest in in_order[at..] { done.start <= rest.start }
+    }
+
+    if edit joined.last() is some(last) and window.start <= last.end {
+      last.end = max(last.end, window.end)
+    } else {
+      joined.push(window)
+    }
+  }
+
+  joined
 }
 
 // Returns how long it is from `moment` until a window, or `most` if that's less. In one, it's 0.

@@ -50,6 +50,12 @@ test "windows that touch or overlap end together, in whatever order they're list
   expect next_end(windows, minute(40)) is none
 }
 
+test "windows that touch, overlap or lie in another are merged, and a gap keeps them apart" {
+  windows = [between(41, 50), between(25, 40), between(10, 20), between(20, 30), between(12, 14)]
+  expect merged(windows) == [between(10, 40), between(41, 50)]
+  expect merged([]) == []
+}
+
 test "with no windows, every probe is clear" { expect phase_at([], 0, 1, 2) == :clear }
 
 // ## Reloading
