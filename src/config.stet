@@ -126,7 +126,9 @@ fn File.check(self, allowed: Map<Text, Setting>) -> Config {
   var sites = List<Site>()
   for link in @links {
     health_url = link.health_url(allowed)
-    sites.push(Site { name: link.name, health_url, windows: windows_of(link.name, bookings) })
+    windows = windows_of(link.name, bookings)
+    prove are_windows_of(link.name, @windows, windows)
+    sites.push(Site { name: link.name, health_url, windows })
   }
 
   Config {

@@ -51,6 +51,34 @@ pub fn merged(windows: [Window]) -> List<Window> {
   joined
 }
 
+// However the same maintenance is written, it's merged into the same windows, so nothing that
+// follows can tell the difference.
+pub proof fn has_one_form(a: [Window], b: [Window]) {
+  require are_apart(a), are_apart(b)
+  require every moment: Moment { is_covered(a, moment) == is_covered(b, moment) }
+  claim a == b
+
+  prove if a.size > 0 { is_covered(b, a[0].start) }
+  prove if b.size > 0 { is_covered(a, b[0].start) }
+
+  if a.size > 0 and b.size > 0 {
+    prove a[0].start == b[0].start
+    prove not is_covered(a, a[0].end) and not is_covered(b, b[0].end)
+    prove a[0].end == b[0].end
+    rest_covers_what_follows(a)
+    rest_covers_what_follows(b)
+    has_one_form(a[1..], b[1..])
+  }
+}
+
+proof fn rest_covers_what_follows(windows: [Window]) {
+  require windows.size > 0, are_apart(windows)
+  claim are_apart(windows[1..])
+  claim every moment: Moment {
+    is_covered(windows[1..], moment) == (is_covered(windows, moment) and moment >= windows[0].end)
+  }
+}
+
 // Returns how long it is from `moment` until a window, or `most` if that's less. In one, it's 0.
 pub fn time_clear(windows: [Window], moment: Moment, most: Duration) -> Duration {
   require most > 0s
