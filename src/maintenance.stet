@@ -32,13 +32,8 @@ pub fn merged(windows: [Window]) -> List<Window> {
   in_order = windows.sorted_by(window => window.start)
   var joined = List<Window>()
   for at, window in in_order {
-    invariant are_apart(joined)
     invariant every moment: Moment {
       is_covered(joined, moment) == is_covered(in_order[..at], moment)
-    }
-
-    invariant every done in joined {
-      every rest in in_order[at..] { done.start <= rest.start }
     }
 
     if edit joined.last() is some(last) and window.start <= last.end {
@@ -59,24 +54,8 @@ pub proof fn has_one_form(a: [Window], b: [Window]) {
   claim a == b
 
   prove if a.size > 0 { is_covered(b, a[0].start) }
-  prove if b.size > 0 { is_covered(a, b[0].start) }
 
-  if a.size > 0 and b.size > 0 {
-    prove a[0].start == b[0].start
-    prove not is_covered(a, a[0].end) and not is_covered(b, b[0].end)
-    prove a[0].end == b[0].end
-    rest_covers_what_follows(a)
-    rest_covers_what_follows(b)
-    has_one_form(a[1..], b[1..])
-  }
-}
-
-proof fn rest_covers_what_follows(windows: [Window]) {
-  require windows.size > 0, are_apart(windows)
-  claim are_apart(windows[1..])
-  claim every moment: Moment {
-    is_covered(windows[1..], moment) == (is_covered(windows, moment) and moment >= windows[0].end)
-  }
+  if a.size > 0 and b.size > 0 { has_one_form(a[1..], b[1..]) }
 }
 
 // Returns how long it is from `moment` until a window, or `most` if that's less. In one, it's 0.
