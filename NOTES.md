@@ -1,7 +1,7 @@
 # Notes
 
 ## Open questions
-None.
+- Is a timeout under 1 s needed with thousands of https links? A hung post mustn't hold up another link's notices, so only the posts' starts are paced, and not how many hang. A pager that freezes and thaws can then finish 2,000 handshakes at once, which such a timeout doesn't outlast. So for rule 14, README.md's limits now include a timeout of 1 s. A cap on hung posts would lift that, but they'd then hold up other notices.
 
 ## Rules that must always hold
 1. If a link is still down when its maintenance window ends, we're told, even if it's suppressed. One that's failing then is reported once it reaches `down_after`, with no penalty, even if it's suppressed.

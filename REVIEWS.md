@@ -1,4 +1,5 @@
 # Reviews
+Both bugs below have since been fixed, as have the first review's point 10 and the second's points 1 and 2. Overlapping windows now have one end, which settles the last sentence of the first review's point 7. The owner has left the other points as they are.
 
 ## 2027-01-07, after `down_after` (e4d37b6)
 One bug, which needs an https link and a `timeout` over 10 s. None was found in `down_after` itself.
