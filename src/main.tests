@@ -8,59 +8,12 @@ import server/scenarios {
   move_clock, set_peer_behavior, PeerRequest, Peers, peer_address, read_file, run_command, set_peer,
   remove_file, start_command, wait, write_file,
 }
+import ./scenes/fakes {
+  FakeStream, Health, Reader, Services, logged, post_times, probe_times, told, told_with_times,
+}
 
 with scenarios
-
-// ## The fake services
-
-// Each site is healthy until a test calls `set_peer`. `notices` has what the pager has accepted.
-shared type Services {
-  probes: Map<Text, Int> = Map(),
-  notices: List<Notice> = [],
-  latest: Map<Text, (Notice, MonotonicTime)> = Map(),  // by link, with when it was accepted
-}
-
-Services is Peers {
-  fn respond(edit self, request: PeerRequest) -> FakeResponse {
-    if request.peer != "pager" {
-      expect request.route == ["GET", "health"] and request.header("authorization") is none
-      @probes.increment(request.peer)
-      return FakeResponse {}
-    }
-
-    expect request.route == ["POST", "notices"]
-    expect request.header("authorization") == "Bearer placeholder-token"
-    notice = json.try_decode<Notice>(request.body) else panic("the body is a notice")
-    expect request.header("idempotency-key") == notice.id
-
-    // Like the real pager, this acts once on each key.
-    if @notices.first_where(earlier => earlier.id == notice.id) is some(earlier) {
-      expect earlier == notice
-      return FakeResponse { status: 202 }
-    }
-
-    // A killed run's last request may be overtaken by the next run's first.
-    if @latest.get(notice.link) is some((newest, accepted))
-        and notice.at < newest.at
-        and Clock.monotonic() - accepted < 1m {
-      return FakeResponse { status: 409 }
-    }
-
-    @latest[notice.link] = (notice, Clock.monotonic())
-    @notices.push(notice)
-    FakeResponse { status: 202 }
-  }
-}
-
-with Peers = Services {}
-
-// Returns what the team has been told about a link.
-fn told(name: Str) -> Text {
-  Peers.notices
-    .filter(notice => notice.link == name)
-    .map(notice => "{notice.state.name} {notice.reason.name}")
-    .join(", ")
-}
+with Peers = Services {}, ErrorStream = FakeStream {}
 
 // ## Running the watcher
 
@@ -88,12 +41,31 @@ fn start_watching(names: [Str], windows: [Text] = []) -> HostProcess {
   watcher
 }
 
-fn scene_of(program: concurrent fn() -> u8, story: fn()) {
-  variables: [Str] = ["PAGER_URL={peer_address("pager")}", "PAGER_TOKEN=placeholder-token"]
-  scenarios.run(program, autostart: false, settings: variables, story)
+// What the watcher's environment says of the pager. The first two lead to the fake one.
+pub type PagerSettings = http | https | unset | given(List<Text>)
+
+fn PagerSettings.variables(self) -> List<Text> {
+  (url, token) = (peer_address("pager"), "PAGER_TOKEN=placeholder-token")
+  match self {
+    :http => ["PAGER_URL={url}", token]
+    :https => ["PAGER_URL={url.replace("http:", "https:")}", token]
+    :unset => []
+    :given(variables) => variables
+  }
 }
 
-fn scene(story: fn()) { scene_of(main, story) }
+// Runs `story` on a simulated machine that has the watcher installed, and not yet started.
+pub fn scene(pager: PagerSettings = :http, story: fn()) { scene_of(main, pager, story) }
+
+// The same, but the watcher logs to the test's FakeStream.
+pub fn scene_with_fake_log(pager: PagerSettings = :http, story: fn()) {
+  scene_of(run_with_log, pager, story)
+}
+
+fn scene_of(program: concurrent fn() -> u8, pager: PagerSettings, story: fn()) {
+  variables = pager.variables()
+  scenarios.run(program, autostart: false, settings: variables.map(line => line[..]), story)
+}
 
 // Takes a link down, up, down and so on, for one probe each.
 fn flap(name: Str, switches: Int) {
@@ -150,13 +122,6 @@ test "a site that redirects is down, and the redirect isn't followed" {
     expect since.outgoing_calls("GET").size == 1
     expect told("leeds") == "up first_probe, down switched"
   })
-}
-
-// Returns the seconds after `since` at which a link was probed.
-fn probe_times(since: Checkpoint, name: Str) -> List<Int> {
-  since.outgoing_calls("GET")
-    .filter(call => call.peer == name)
-    .map(call => (call.at - since.since) / 1000)
 }
 
 test "the links' probes are spread evenly across the interval" {
@@ -228,7 +193,7 @@ test "what's wrong is the last thing logged before an early exit" {
     ("links.json", leeds, "", "PAGER_URL"),
   )
 
-  scenarios.run(run_with_log, autostart: false, () => {
+  scene_with_fake_log(pager: :unset, () => {
     write_file("links.json", "\{{damping}, \"links\": [{links}], \"windows\": [{windows}]}")
     expect run_command(file) == CommandResult { exit_code: 2 }
     expect ErrorStream.taken.utf8_lossy().lines().last() is some(line) and line.contains(culprit)
@@ -254,8 +219,8 @@ test "a window that never ends, or times that are absurdly long, don't break a w
 }
 
 test "it doesn't start without the pager's address and token" {
-  variables: [Str] = [each("PAGER_URL=https://pager.example", "PAGER_TOKEN=placeholder-token")]
-  scenarios.run(main, autostart: false, settings: variables, () => {
+  variables: List<Text> = [each("PAGER_URL=https://pager.example", "PAGER_TOKEN=placeholder-token")]
+  scene(pager: :given(variables), () => {
     write_config(["leeds"])
     run = run_command("links.json")
     expect run.exit_code == 2 and run.stderr.contains("PAGER_")
@@ -265,8 +230,8 @@ test "it doesn't start without the pager's address and token" {
 const needs_https = "linkwatch: PAGER_URL has to be https unless it's on this machine\n"
 
 test "an http pager on another machine is refused, in words that the team can act on" {
-  variables: [Str] = ["PAGER_URL=http://pager.invalid", "PAGER_TOKEN=placeholder-token"]
-  scenarios.run(main, autostart: false, settings: variables, () => {
+  variables: List<Text> = ["PAGER_URL=http://pager.invalid", "PAGER_TOKEN=placeholder-token"]
+  scene(pager: :given(variables), () => {
     write_config(["leeds"])
     expect run_command("links.json") == CommandResult { exit_code: 2, stderr: needs_https }
   })
@@ -276,8 +241,8 @@ test "whatever is wrong with the pager's settings, the message names no function
   scheme = each("http", "HTTP", "ws", "https", "ftp")
   (host, is_local) = each(("pager.invalid", false), ("10.0.0.1:80", false), ("[::1]:8080", true))
   token = each("placeholder-token", "Bearer placeholder-token")
-  variables: [Str] = ["PAGER_URL={scheme}://{host}", "PAGER_TOKEN={token}"]
-  scenarios.run(main, autostart: false, settings: variables, () => {
+  variables: List<Text> = ["PAGER_URL={scheme}://{host}", "PAGER_TOKEN={token}"]
+  scene(pager: :given(variables), () => {
     write_config(["leeds"], [window(-1h, 1h)])  // so that nothing is posted
     watcher = start_command("links.json")
     wait(1s)
@@ -315,7 +280,7 @@ test "--check counts a good file's entries, with no pager, and contacts nothing"
     """
   three_windows = two_links.replace(`"2027-03-01T03:00:00Z", "links": ["york"]}`, more_windows)
 
-  scenarios.run(main, autostart: false, () => {
+  scene(pager: :unset, () => {
     since = checkpoint()
     expect check(two_links) == CommandResult { stdout: "ok: links 2, windows 1\n" }
     expect check(one_link) == CommandResult { stdout: "ok: links 1, windows 0\n" }
@@ -333,7 +298,7 @@ test "--check takes a file with down_after" {
     }
     """
   file = two_links.replace(`"3s"`, each(`"3s", "down_after": 3`, `"3s", "down_after": 1000`))
-  scenarios.run(main, autostart: false, () => {
+  scene(pager: :unset, () => {
     expect check(file) == CommandResult { stdout: "ok: links 2, windows 1\n" }
     expect check(one_link) == CommandResult { stdout: "ok: links 1, windows 0\n" }
   })
@@ -346,7 +311,7 @@ test "--check takes a penalty just under suppress_above, a long timeout, or a wi
     (`["york"]}`, `["york"]}, {"start": "2027-03-02T01:00:00Z", "end": "2027-03-02T03:00:00Z"}`, 2),
   )
 
-  scenarios.run(main, autostart: false, () => {
+  scene(pager: :unset, () => {
     expect check(two_links.replace(part, replacement))
       == CommandResult { stdout: "ok: links 2, windows {windows}\n" }
   })
@@ -378,7 +343,7 @@ test "--check refuses a bad file just as startup does" {
     (`8081/health"`, `8081/health", "down_after": 5`, "isn't allowed"),
   )
 
-  scenarios.run(main, autostart: false, () => {
+  scene(pager: :unset, () => {
     run = check(two_links.replace(part, mistake))
     expect run.exit_code == 2 and run.stdout == "" and run.stderr.contains(culprit)
     expect run == run_command("links.json")
@@ -386,7 +351,7 @@ test "--check refuses a bad file just as startup does" {
 }
 
 test "--check names a file that's missing" {
-  scenarios.run(main, autostart: false, () => {
+  scene(pager: :unset, () => {
     run = run_command("--check missing.json")
     expect run.exit_code == 2 and run.stdout == "" and run.stderr.contains("missing.json")
   })
@@ -1294,13 +1259,6 @@ test "whatever fails, an outage whose window a reload deletes is the last thing 
 // A second penalty would suppress leeds.
 const unhurried = Draft { names: ["leeds"], timeout: 30s, penalty: 2000 }
 
-// Returns what the team has been told, with the second after `start` at which each was raised.
-fn told_with_times(start: Moment) -> Text {
-  Peers.notices
-    .map(notice => "{(notice.at - start).seconds()} {notice.state.name} {notice.reason.name}")
-    .join(", ")
-}
-
 test "a link is probed each second up to a short window, so an outage before it is paged" {
   scene(() => {
     (start, since) = (Clock.now(), checkpoint())
@@ -1422,12 +1380,6 @@ test "however its maintenance is split into windows, a link's probes and notices
 
 // ## A backlog of notices
 
-fn https_pager_scene(story: fn()) {
-  address = peer_address("pager").replace("http:", "https:")
-  variables: [Str] = ["PAGER_URL={address}", "PAGER_TOKEN=placeholder-token"]
-  scenarios.run(main, autostart: false, settings: variables, story)
-}
-
 // What holds back each link's first notice, until one moment.
 type Holdup = retry_after | slow_sites | shared_window
 type BacklogSize = Int where 1 <= it <= 40
@@ -1454,16 +1406,11 @@ fn start_backlog(names: List<Text>, holdup: Holdup) -> HostProcess {
 
 fn site_names(count: Size) -> List<Text> { List.filled_by(count, at => "site{at}") }
 
-// Returns the milliseconds after `since` at which the pager was posted to.
-fn post_times(since: Checkpoint) -> List<Int> {
-  since.outgoing_calls("POST").map(call => call.at - since.since)
-}
-
 test "however notices fall due together, an https pager gets them all, and never in a crowd" (
   link_count: BacklogSize,
   holdup: Holdup,
 ) {
-  https_pager_scene(() => {
+  scene(pager: :https, () => {
     since = checkpoint()
     names = site_names(link_count)
     _ = start_backlog(names, holdup)
@@ -1477,7 +1424,7 @@ test "however notices fall due together, an https pager gets them all, and never
 }
 
 test "a stop's last try doesn't wait for turns" {
-  https_pager_scene(() => {
+  scene(pager: :https, () => {
     watcher = start_backlog(site_names(40), :retry_after)
     watcher.signal(:term)
     expect watcher.wait_for_exit(100ms) == 0 and Peers.notices.size == 40
@@ -1485,7 +1432,7 @@ test "a stop's last try doesn't wait for turns" {
 }
 
 test "posts that hang hold up no other link's notice" {
-  https_pager_scene(() => {
+  scene(pager: :https, () => {
     set_peer("pager", :stall)
     watcher = Draft { names: site_names(40) }.start()
     wait(200ms)
@@ -1666,40 +1613,12 @@ test "a suppressed link that starts failing as its window ends is reported, thro
 
 // ## A stalled log
 
-// A scene's own standard error never stalls, so these tests run the program with this one.
-type Reader = reading | trickling | stalled | gone
-shared type FakeStream { reader: Reader = :reading, taken: List<u8> = [] }
-
-FakeStream is ErrorStream {
-  fn offer(edit self, bytes: [u8]) -> ErrorStream.offer {
-    room = match @reader {
-      :reading => bytes.size
-      :trickling => Random.below(3)
-      :stalled => 0
-      :gone => return :broken
-    }
-
-    part = bytes.first_items(room)
-    @taken.extend(part)
-    :took(part.size)
-  }
-}
-
-with ErrorStream = FakeStream {}
-
-// Returns the lines that standard error has taken, without their details.
-fn logged() -> List<Text> {
-  ErrorStream.taken.utf8_lossy()
-    .lines()
-    .map(line => copy line.cut_text(": \"").0.cut_text(" at ").0)
-}
-
 type Readers = List<Reader> where 1 <= it.size <= 8
 
 test "whatever standard error does, links are paged on time, and its lines come out in the end" (
   readers: Readers,
 ) {
-  scene_of(run_with_log, () => {
+  scene_with_fake_log(() => {
     names: [Str] = ["leeds", "york"]
     write_config(names, half_life: 1s)  // so that they're never suppressed
     var lines: List<Text> = ["links to watch: 2"]
@@ -1730,7 +1649,7 @@ test "a stalled log adds 5 s to a stop at most, and gets the last lines if it fl
   signal: StopSignal,
   is_signaled_again: Bool,
 ) {
-  scene_of(run_with_log, () => {
+  scene_with_fake_log(() => {
     ErrorStream.reader = :stalled
     if has_unsent { set_peer("pager", :stall) }
     watcher = start_watching(["leeds"])
@@ -1749,7 +1668,7 @@ test "a stalled log adds 5 s to a stop at most, and gets the last lines if it fl
 }
 
 test "a reader that has gone adds nothing to a stop" {
-  scene_of(run_with_log, () => {
+  scene_with_fake_log(() => {
     ErrorStream.reader = :gone
     watcher = start_watching(["leeds"])
     watcher.signal(:term)
@@ -1758,7 +1677,7 @@ test "a reader that has gone adds nothing to a stop" {
 }
 
 test "the reason for not starting waits for a stalled log too" {
-  scene_of(run_with_log, () => {
+  scene_with_fake_log(() => {
     ErrorStream.reader = :stalled
     write_config(["leeds", "leeds"])
     watcher = start_command("links.json")
@@ -1788,13 +1707,6 @@ test "10,000 lines wait, the rest are counted, and the list of unsent notices fo
 }
 
 // ## The whole program against a model
-
-table Health | response: PeerResponse {
-  well       | :ok
-  refusing   | :down
-  hung       | :stall
-  erring     | :status(500)
-}
 
 // How things stand for one round of probes. Round n begins just before second 10 n.
 data SiteRound { is_up: Bool, fault: Health, is_maintenance: Bool }
