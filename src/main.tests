@@ -1,5 +1,4 @@
 // These tests run the real main against fake services, on a simulated network and clock.
-import json
 import tasks
 import time
 import unix
@@ -8,6 +7,7 @@ import server/scenarios {
   move_clock, set_peer_behavior, PeerRequest, Peers, peer_address, read_file, run_command, set_peer,
   remove_file, start_command, wait, write_file,
 }
+import ./scenes/draft { Draft, quick, site_names, this_millisecond, window }
 import ./scenes/fakes {
   FakeStream, Health, Reader, Services, logged, post_times, probe_times, told, told_with_times,
 }
@@ -16,30 +16,6 @@ with scenarios
 with Peers = Services {}, ErrorStream = FakeStream {}
 
 // ## Running the watcher
-
-// Each link is probed every 10 s. A third quick switch suppresses it, for about 19 minutes.
-fn write_config(names: [Str], windows: [Text] = [], half_life: Duration = 10m) {
-  links = names.map(name => {
-    json.object().put("name", name).put("url", "{peer_address(name)}/health").finish()
-  })
-
-  damping = json.object()
-    .put("penalty", 1000)
-    .put("half_life", "{half_life}")
-    .put("suppress_above", 2500)
-    .put("resume_below", 800)
-    .finish()
-  file = json.object().raw("damping", damping).raw_list("links", links).raw_list("windows", windows)
-  write_file("links.json", file.finish())
-}
-
-// Starts the watcher, and lets it probe each link once.
-fn start_watching(names: [Str], windows: [Text] = []) -> HostProcess {
-  write_config(names, windows)
-  watcher = start_command("links.json")
-  wait(9s)
-  watcher
-}
 
 // What the watcher's environment says of the pager. The first two lead to the fake one.
 pub type PagerSettings = http | https | unset | given(List<Text>)
@@ -63,6 +39,7 @@ pub fn scene_with_fake_log(pager: PagerSettings = :http, story: fn()) {
 }
 
 fn scene_of(program: concurrent fn() -> u8, pager: PagerSettings, story: fn()) {
+  for site in ["leeds", "york", "elsewhere"] { _ = peer_address(site) }  // so that they can be set
   variables = pager.variables()
   scenarios.run(program, autostart: false, settings: variables.map(line => line[..]), story)
 }
@@ -79,7 +56,7 @@ fn flap(name: Str, switches: Int) {
 
 test "a link is down if its site refuses, hangs, hangs up or reports trouble" {
   scene(() => {
-    watcher = start_watching(["leeds"])
+    watcher = Draft { names: ["leeds"] }.start()
     set_peer("leeds", each(:down, :stall, :drop, :status(503)))
     wait(1m)
     expect watcher.stderr().count(`"leeds" is up`) == 1
@@ -90,7 +67,7 @@ test "a link is down if its site refuses, hangs, hangs up or reports trouble" {
 
 test "a site that answers within the 3 s timeout is up, and a slower one is down" {
   scene(() => {
-    _ = start_watching(["leeds", "york"])
+    _ = Draft {}.start()
     set_peer("leeds", :slow(2.9s))
     set_peer("york", :slow(3.1s))
     wait(1m)
@@ -101,7 +78,7 @@ test "a site that answers within the 3 s timeout is up, and a slower one is down
 
 test "a site that answers with a 2xx is up, however long its body takes" {
   scene(() => {
-    _ = start_watching(["leeds"])
+    _ = Draft { names: ["leeds"] }.start()
     set_peer_behavior("leeds", Behavior { body: "ok".repeat(500), send_duration: 1m })
     wait(1m)
     expect told("leeds") == "up first_probe"
@@ -110,7 +87,7 @@ test "a site that answers with a 2xx is up, however long its body takes" {
 
 test "a site that redirects is down, and the redirect isn't followed" {
   scene(() => {
-    _ = start_watching(["leeds"])
+    _ = Draft { names: ["leeds"] }.start()
     set_peer_behavior("leeds", Behavior {
       path: "/health",
       response: :status(302),
@@ -126,9 +103,9 @@ test "a site that redirects is down, and the redirect isn't followed" {
 
 test "the links' probes are spread evenly across the interval" {
   scene(() => {
-    names: [Str] = ["a", "b", "c", "d", "e"]
+    names: List<Text> = ["a", "b", "c", "d", "e"]
     since = checkpoint()
-    _ = start_watching(names)
+    _ = Draft { names }.start()
     wait(10s)
     expect names.map(name => probe_times(since, name))
       == [[0, 10], [2, 12], [4, 14], [6, 16], [8, 18]]
@@ -138,10 +115,8 @@ test "the links' probes are spread evenly across the interval" {
 test "a notice is dated when its probe finished" {
   scene(() => {
     start = Clock.now()
-    write_config(["leeds"])
     set_peer("leeds", :stall)
-    _ = start_command("links.json")
-    wait(9s)
+    _ = Draft { names: ["leeds"] }.start()
     expect Peers.notices.map(notice => (notice.at - start).seconds()) == [3]
   })
 }
@@ -149,7 +124,7 @@ test "a notice is dated when its probe finished" {
 test "hung probes don't delay another link" {
   scene(() => {
     hung: [Str] = ["a", "b", "c", "d", "e", "f"]
-    _ = start_watching(["a", "b", "c", "york", "d", "e", "f"])
+    _ = Draft { names: ["a", "b", "c", "york", "d", "e", "f"] }.start()
     for name in hung { set_peer(name, :stall) }
     wait(90s)
     expect Peers.probes["york"] == 10
@@ -158,10 +133,7 @@ test "hung probes don't delay another link" {
 
 test "a watcher that has run for years still reports an outage" {
   scene(() => {
-    write_config(["leeds"])
-    file = read_file("links.json") else panic("it was just written")
-    write_file("links.json", `{"probe": {"interval": "7d"},` + file[1..])
-    watcher = start_command("links.json")
+    watcher = Draft { names: ["leeds"], interval: 24h * 7 }.launch()
     wait(24h * 1000)
     set_peer("leeds", :down)
     wait(24h * 7)
@@ -172,7 +144,7 @@ test "a watcher that has run for years still reports an outage" {
 test "a bad config is reported, and nothing is probed" {
   scene(() => {
     expect run_command("links.json").exit_code == 2
-    write_config(["leeds", "leeds"])
+    Draft { names: ["leeds", "leeds"] }.write()
     run = run_command("links.json")
     expect run.exit_code == 2 and run.stderr == "linkwatch: two links are named leeds\n"
     expect Peers.probes.is_empty()
@@ -202,15 +174,11 @@ test "what's wrong is the last thing logged before an early exit" {
 
 test "a window that never ends, or times that are absurdly long, don't break a watch or a stop" {
   scene(() => {
-    write_config(
-      ["leeds", "york"],
-      [`{"start": "0001-01-01T00:00:00Z", "end": "9999-12-31T23:59:59Z", "links": ["york"]}`],
-    )
-    file = read_file("links.json") else panic("it was just written")
-    probe = each(`{"interval": "2000000h"}`, `{"timeout": "2000000h"}`)
-    write_file("links.json", `{"probe": ` + probe + "," + file[1..])
-
-    watcher = start_command("links.json")
+    windows: List<Text> = [
+      `{"start": "0001-01-01T00:00:00Z", "end": "9999-12-31T23:59:59Z", "links": ["york"]}`,
+    ]
+    draft = each(Draft { windows, interval: 2_000_000h }, Draft { windows, timeout: 2_000_000h })
+    watcher = draft.launch()
     wait(1m)
     watcher.signal(:term)
     expect watcher.wait_for_exit(500ms) == 0
@@ -221,7 +189,7 @@ test "a window that never ends, or times that are absurdly long, don't break a w
 test "it doesn't start without the pager's address and token" {
   variables: List<Text> = [each("PAGER_URL=https://pager.example", "PAGER_TOKEN=placeholder-token")]
   scene(pager: :given(variables), () => {
-    write_config(["leeds"])
+    Draft { names: ["leeds"] }.write()
     run = run_command("links.json")
     expect run.exit_code == 2 and run.stderr.contains("PAGER_")
   })
@@ -232,7 +200,7 @@ const needs_https = "linkwatch: PAGER_URL has to be https unless it's on this ma
 test "an http pager on another machine is refused, in words that the team can act on" {
   variables: List<Text> = ["PAGER_URL=http://pager.invalid", "PAGER_TOKEN=placeholder-token"]
   scene(pager: :given(variables), () => {
-    write_config(["leeds"])
+    Draft { names: ["leeds"] }.write()
     expect run_command("links.json") == CommandResult { exit_code: 2, stderr: needs_https }
   })
 }
@@ -243,8 +211,8 @@ test "whatever is wrong with the pager's settings, the message names no function
   token = each("placeholder-token", "Bearer placeholder-token")
   variables: List<Text> = ["PAGER_URL={scheme}://{host}", "PAGER_TOKEN={token}"]
   scene(pager: :given(variables), () => {
-    write_config(["leeds"], [window(-1h, 1h)])  // so that nothing is posted
-    watcher = start_command("links.json")
+    // The window is so that nothing is posted.
+    watcher = Draft { names: ["leeds"], windows: [window(-1h, 1h)] }.launch()
     wait(1s)
     said = watcher.stderr()
     expect not said.contains("web.") and not said.contains("placeholder-token")
@@ -361,10 +329,10 @@ test "--check names a file that's missing" {
 
 test "a flapping link goes quiet, and its state is sent when that lifts, while another is heard" {
   scene(() => {
-    _ = start_watching(["leeds", "york"])
+    _ = Draft {}.start()
     flap("leeds", 3)
     flap("york", 1)
-    wait(18m)
+    wait(29m)
     expect told("leeds") == "up first_probe, down switched, up switched"
     expect told("york") == "up first_probe, down switched"
     wait(2m)
@@ -374,7 +342,7 @@ test "a flapping link goes quiet, and its state is sent when that lifts, while a
 
 test "notices wait out a failing pager, and arrive in order, while probing goes on" {
   scene(() => {
-    _ = start_watching(["leeds", "york"])
+    _ = Draft {}.start()
     set_peer("pager", each(:down, :stall, :drop, :status(500), :status(401), :status(302)))
     flap("leeds", 2)
     wait(5m)
@@ -388,7 +356,7 @@ test "notices wait out a failing pager, and arrive in order, while probing goes 
 
 test "a notice whose reply is lost is sent again, and pages once" {
   scene(() => {
-    _ = start_watching(["leeds"])
+    _ = Draft { names: ["leeds"] }.start()
     since = checkpoint()
     set_peer_behavior("pager", Behavior { delay: 20s })
     flap("leeds", 1)
@@ -400,7 +368,7 @@ test "a notice whose reply is lost is sent again, and pages once" {
 
 test "a busy pager is left alone for as long as it asks" {
   scene(() => {
-    _ = start_watching(["leeds"])
+    _ = Draft { names: ["leeds"] }.start()
     since = checkpoint()
     set_peer_behavior("pager", Behavior {
       response: :status(429),
@@ -417,7 +385,7 @@ test "a busy pager is left alone for as long as it asks" {
 
 test "a pager that asks for a day's peace is tried again after 10 minutes" {
   scene(() => {
-    _ = start_watching(["leeds"])
+    _ = Draft { names: ["leeds"] }.start()
     set_peer_behavior("pager", Behavior {
       response: :status(503),
       headers: [("retry-after", "86400")],
@@ -440,7 +408,7 @@ test "a try has 10 s for the pager's status, and doesn't wait for its body" {
   )
 
   scene(() => {
-    _ = start_watching(["leeds"])
+    _ = Draft { names: ["leeds"] }.start()
     since = checkpoint()
     set_peer_behavior("pager", behavior)
     flap("leeds", 1)
@@ -453,8 +421,8 @@ type Percent = Int where 10 <= it <= 60
 
 test "a pager that fails at random gets each link's notices once, and in order" (failing: Percent) {
   scene(() => {
-    names: [Str] = ["leeds", "york", "hull"]
-    _ = start_watching(names)
+    names: List<Text> = ["leeds", "york", "hull"]
+    _ = Draft { names }.start()
     set_peer("pager", :flaky(failing))
     tasks.each_index(names.size, at => flap(names[at], 2))
     wait(1m)
@@ -468,20 +436,10 @@ test "a pager that fails at random gets each link's notices once, and in order" 
 
 // ## Maintenance windows
 
-// Returns a window for one link, by its times from now.
-fn window(start: Duration, end: Duration, name: Str = "leeds") -> Text {
-  window_from(Clock.now(), start, end, name)
-}
-
-fn window_from(origin: Moment, start: Duration, end: Duration, name: Str = "leeds") -> Text {
-  names: List<Text> = [name]
-  json.object().put("start", origin + start).put("end", origin + end).put("links", names).finish()
-}
-
 test "a window quiets its own link, and an outage that outlasts it is reported as it ends" {
   scene(() => {
     end = Clock.now() + 125s
-    _ = start_watching(["leeds", "york"], [window(5s, 125s)])
+    _ = Draft { windows: [window(5s, 125s)] }.start()
     flap("leeds", 7)
     flap("york", 1)
     wait(35s)
@@ -501,7 +459,7 @@ test "a window quiets its own link, and an outage that outlasts it is reported a
 
 test "a suppressed link that hangs past its window is reported, through a failing pager" {
   scene(() => {
-    _ = start_watching(["leeds"], [window(1m, 122s)])
+    _ = Draft { names: ["leeds"], windows: [window(1m, 122s)] }.start()
     flap("leeds", 3)
     set_peer("leeds", :stall)
     set_peer("pager", :status(500))
@@ -514,7 +472,7 @@ test "a suppressed link that hangs past its window is reported, through a failin
 
 test "a link that comes back in the last moments of its window pages nobody" {
   scene(() => {
-    _ = start_watching(["leeds"], [window(5s, 66s)])
+    _ = Draft { names: ["leeds"], windows: [window(5s, 66s)] }.start()
     set_peer("leeds", :down)
     wait(56s)
     set_peer("leeds", :ok)
@@ -525,7 +483,7 @@ test "a link that comes back in the last moments of its window pages nobody" {
 
 test "a probe that runs into a window raises no notice, and earns no penalty" {
   scene(() => {
-    _ = start_watching(["leeds"], [window(11s, 25s)])
+    _ = Draft { names: ["leeds"], windows: [window(11s, 25s)] }.start()
     set_peer("leeds", :stall)  // The probe at 10 s times out at 13 s.
     wait(5s)
     set_peer("leeds", :ok)
@@ -540,7 +498,7 @@ test "a probe that runs into a window raises no notice, and earns no penalty" {
 
 test "a probe that began in a window isn't taken for an outage after it" {
   scene(() => {
-    _ = start_watching(["leeds"], [window(5s, 1h)])
+    _ = Draft { names: ["leeds"], windows: [window(5s, 1h)] }.start()
     set_peer("leeds", :stall)
     wait(2s)
     move_clock(1h)  // Only a change of date can leave a probe hanging across a window's end.
@@ -553,7 +511,7 @@ test "a probe that began in a window isn't taken for an outage after it" {
 test "a probe that could hang across a window's end is put off until then" {
   scene(() => {
     since = checkpoint()
-    _ = start_watching(["leeds"], [window(5s, 22.5s)])
+    _ = Draft { names: ["leeds"], windows: [window(5s, 22.5s)] }.start()
     wait(30s)
     expect probe_times(since, "leeds") == [0, 10, 22, 30]
   })
@@ -561,11 +519,9 @@ test "a probe that could hang across a window's end is put off until then" {
 
 // Watches links that share one window, and returns when each was probed, from the window's end.
 fn probes_around_window(link_count: Int, end: Duration) -> List<List<Duration>> {
-  now = Clock.now()
   since = checkpoint()
-  names = List.filled_by(link_count, at => "site{at}")
-  for_all = json.object().put("start", now).put("end", now + end).finish()
-  _ = start_watching(names.map(name => name[..]), [for_all])
+  names = site_names(link_count)
+  _ = Draft { names, windows: [window(0s, end, name: none)] }.start()
   wait(end)
 
   probes = since.outgoing_calls("GET")
@@ -614,14 +570,14 @@ test "a window that ends just before a link's turn makes no crowd" {
 
 test "a window that ended before the start plays no part" {
   scene(() => {
-    _ = start_watching(["leeds"], [window(-2h, -1h)])
+    _ = Draft { names: ["leeds"], windows: [window(-2h, -1h)] }.start()
     expect told("leeds") == "up first_probe"
   })
 }
 
 test "a notice that's still unsent when a window begins is held until it ends" {
   scene(() => {
-    _ = start_watching(["leeds"], [window(30s, 3m)])
+    _ = Draft { names: ["leeds"], windows: [window(30s, 3m)] }.start()
     set_peer("pager", :down)
     flap("leeds", 1)
     wait(12s)
@@ -635,7 +591,7 @@ test "a notice that's still unsent when a window begins is held until it ends" {
 
 test "a try is cut off as a window begins, and made again when it ends" {
   scene(() => {
-    watcher = start_watching(["leeds"], [window(12s, 1m)])
+    watcher = Draft { names: ["leeds"], windows: [window(12s, 1m)] }.start()
     since = checkpoint()
     set_peer("pager", :stall)
     set_peer("leeds", :down)
@@ -652,7 +608,7 @@ test "a try is cut off as a window begins, and made again when it ends" {
 
 test "setting the date past a window reports the outage, and doesn't lift the suppression" {
   scene(() => {
-    _ = start_watching(["leeds"], [window(1h, 2h)])
+    _ = Draft { names: ["leeds"], windows: [window(1h, 2h)] }.start()
     flap("leeds", 3)
     move_clock(3h)
     wait(20s)
@@ -664,7 +620,7 @@ test "setting the date past a window reports the outage, and doesn't lift the su
 
 test "setting the date back doesn't stop the probes, or lose a notice" {
   scene(() => {
-    watcher = start_watching(["leeds"], [window(5s, 15s)])
+    watcher = Draft { names: ["leeds"], windows: [window(5s, 15s)] }.start()
     wait(3s)
     move_clock(-24h)
     wait(10s)
@@ -679,7 +635,7 @@ test "setting the date back doesn't stop the probes, or lose a notice" {
 
 test "a stop doesn't wait for a hung probe, or take it for an outage" {
   scene(() => {
-    watcher = start_watching(["leeds"])
+    watcher = Draft { names: ["leeds"] }.start()
     set_peer("leeds", :stall)
     wait(2s)
     watcher.signal(each(:term, :int, :hup))
@@ -690,7 +646,7 @@ test "a stop doesn't wait for a hung probe, or take it for an outage" {
 
 test "a stop makes a last try at the notices that are waiting" {
   scene(() => {
-    watcher = start_watching(["leeds"])
+    watcher = Draft { names: ["leeds"] }.start()
     set_peer("pager", :down)
     flap("leeds", 2)
     set_peer("pager", :ok)
@@ -702,7 +658,7 @@ test "a stop makes a last try at the notices that are waiting" {
 
 test "a hung pager holds up a stop for 5 s at most, and what it missed is listed" {
   scene(() => {
-    watcher = start_watching(["leeds", "york"])
+    watcher = Draft {}.start()
     set_peer("pager", :stall)
     flap("leeds", 2)
     flap("york", 1)
@@ -723,7 +679,7 @@ fn listed(watcher: HostProcess, name: Str) -> List<Text> {
 
 test "a stop that has time for one of two notices lists only the other" {
   scene(() => {
-    watcher = start_watching(["leeds"])
+    watcher = Draft { names: ["leeds"] }.start()
     set_peer("pager", :down)
     flap("leeds", 2)
     set_peer("pager", :slow(4.5s))
@@ -736,7 +692,7 @@ test "a stop that has time for one of two notices lists only the other" {
 
 test "a stop during a window lists its link's held notice, and sends only another link's" {
   scene(() => {
-    watcher = start_watching(["leeds", "york"], [window(25s, 1h)])
+    watcher = Draft { windows: [window(25s, 1h)] }.start()
     set_peer("pager", :down)
     flap("leeds", 1)
     flap("york", 1)
@@ -750,7 +706,7 @@ test "a stop during a window lists its link's held notice, and sends only anothe
 
 test "a stop tries a pager that had asked to be left alone" {
   scene(() => {
-    watcher = start_watching(["leeds"])
+    watcher = Draft { names: ["leeds"] }.start()
     set_peer_behavior("pager", Behavior {
       response: :status(429),
       headers: [("retry-after", "600")],
@@ -767,10 +723,8 @@ test "a stop tries a pager that had asked to be left alone" {
 test "a long backlog is sent whole and in order at a stop, or else listed that way" {
   is_pager_back = each(true, false)
   scene(() => {
-    write_config(["leeds"], half_life: 1s)  // so that it's never suppressed
     set_peer("pager", :down)
-    watcher = start_command("links.json")
-    wait(9s)
+    watcher = Draft { names: ["leeds"], half_life: 1s }.start()  // so that it's never suppressed
     flap("leeds", 39)
     if is_pager_back { set_peer("pager", :ok) }
     watcher.signal(:term)
@@ -785,7 +739,7 @@ test "a long backlog is sent whole and in order at a stop, or else listed that w
 
 test "closing its terminal stops it cleanly, so an unsent notice is listed" {
   scene(() => {
-    watcher = start_watching(["leeds"])
+    watcher = Draft { names: ["leeds"] }.start()
     set_peer("pager", :down)
     flap("leeds", 1)
     watcher.signal(:hup)
@@ -796,7 +750,7 @@ test "closing its terminal stops it cleanly, so an unsent notice is listed" {
 
 test "a second Ctrl-C doesn't lose the list of unsent notices" {
   scene(() => {
-    watcher = start_watching(["leeds"])
+    watcher = Draft { names: ["leeds"] }.start()
     set_peer("pager", :down)
     flap("leeds", 1)
     watcher.signal(:int)
@@ -822,7 +776,7 @@ test "however it's asked to stop, and however often, a notice is delivered or el
   is_pager_back: Bool,
 ) {
   scene(() => {
-    watcher = start_watching(["leeds"])
+    watcher = Draft { names: ["leeds"] }.start()
     set_peer("pager", :down)
     flap("leeds", 1)
     set_peer("pager", if is_pager_back { :slow(4.5s) } else { :stall })
@@ -839,11 +793,11 @@ test "however it's asked to stop, and however often, a notice is delivered or el
 
 test "a link that recovers while the watcher is off is reported up when it's back" {
   scene(() => {
-    watcher = start_watching(["leeds"])
+    watcher = Draft { names: ["leeds"] }.start()
     flap("leeds", 1)
     watcher.signal(each(:term, :kill))
     set_peer("leeds", :ok)
-    _ = start_watching(["leeds"])
+    _ = Draft { names: ["leeds"] }.start()
     expect told("leeds") == "up first_probe, down switched, up first_probe"
   })
 }
@@ -851,13 +805,13 @@ test "a link that recovers while the watcher is off is reported up when it's bac
 test "whatever fails, an outage that outlasts its window is the last thing that the team hears" {
   scene(() => {
     start = Clock.now()
-    write_config(["leeds"], [window(5s, 15s)])
+    draft = Draft { names: ["leeds"], windows: [window(5s, 15s)] }
     set_peer("leeds", :down)
-    var watcher = start_command("links.json")
+    var watcher = draft.launch()
     simulate(() => wait(20s))
 
     // A supervisor starts it again if it was killed.
-    if watcher.exit_code() is not none { watcher = start_command("links.json") }
+    if watcher.exit_code() is not none { watcher = draft.launch() }
     wait(2m)
     expect Peers.notices.last() is some(last) and last.state == :down and last.at >= start + 15s
     expect Peers.notices.all(notice => notice.state == :down)
@@ -865,51 +819,6 @@ test "whatever fails, an outage that outlasts its window is the last thing that 
 }
 
 // ## Reloading
-
-// A file with README.md's damping numbers. `moved` has the links whose urls lead to "elsewhere".
-data Draft {
-  names: List<Text> = ["leeds", "york"],
-  windows: List<Text> = [],
-  interval: Duration = 1s,
-  timeout: Duration = 500ms,
-  down_after: Int? = none,
-  penalty: Int = 1000,
-  half_life: Duration = 15m,
-  suppress_above: Int = 2500,
-  resume_below: Int = 750,
-  moved: List<Text> = [],
-}
-
-fn Draft.write(self) {
-  links = @names.map(name => {
-    peer = if @moved.has(name) { "elsewhere" } else { name[..] }
-    json.object().put("name", name).put("url", "{peer_address(peer)}/health").finish()
-  })
-
-  times = json.object().put("interval", "{@interval}").put("timeout", "{@timeout}")
-  probe = (if @down_after is some(count) { times.put("down_after", count) } else { times }).finish()
-  damping = json.object()
-    .put("penalty", @penalty)
-    .put("half_life", "{@half_life}")
-    .put("suppress_above", @suppress_above)
-    .put("resume_below", @resume_below)
-    .finish()
-  file = json.object().raw("probe", probe).raw("damping", damping).raw_list("links", links)
-  write_file("links.json", file.raw_list("windows", @windows).finish())
-}
-
-// Starts the watcher, and returns just before the first link's second turn.
-fn Draft.start(self) -> HostProcess {
-  @write()
-  watcher = start_command("links.json")
-  wait(@interval * 9 / 10)
-  watcher
-}
-
-fn Draft.reload(self, watcher: HostProcess) {
-  @write()
-  watcher.signal(:usr1)
-}
 
 // Suppresses a link that's probed each second, and leaves it down.
 fn suppress(name: Str) {
@@ -923,7 +832,7 @@ const flapped = "up first_probe, down switched, up switched"
 
 test "reloading an unchanged file ten times a second sends nothing, and moves no probe" {
   scene(() => {
-    watcher = Draft {}.start()
+    watcher = quick.start()
     set_peer("leeds", :status(503))
     suppress("york")
     since = checkpoint()
@@ -944,12 +853,12 @@ test "reloading an unchanged file ten times a second sends nothing, and moves no
 
 test "a window that's added and then extended has one end" {
   scene(() => {
-    watcher = Draft {}.start()
-    Draft { windows: [window(-1m, 5s)] }.reload(watcher)
+    watcher = quick.start()
+    Draft { ..quick, windows: [window(-1m, 5s)] }.reload(watcher)
     wait(1s)
     set_peer("leeds", :down)
     wait(2s)
-    Draft { windows: [window(-63s, 7s)] }.reload(watcher)
+    Draft { ..quick, windows: [window(-63s, 7s)] }.reload(watcher)
     wait(6.99s)
     expect told("leeds") == "up first_probe"
     wait(60ms)
@@ -961,10 +870,10 @@ test "a window that's added and then extended has one end" {
 
 test "deleting a window reports its link's outage at once, though it stays suppressed" {
   scene(() => {
-    watcher = Draft { windows: [window(4s, 1h, "york")] }.start()
+    watcher = Draft { ..quick, windows: [window(4s, 1h, "york")] }.start()
     suppress("york")
     wait(2s)
-    Draft { interval: 1m }.reload(watcher)
+    Draft { ..quick, interval: 1m }.reload(watcher)
     wait(100ms)
     expect told("york") == "{flapped}, down window_ended"
 
@@ -977,7 +886,7 @@ test "deleting a window reports its link's outage at once, though it stays suppr
 test "a removed link is never probed again, and its notices are still delivered or listed" {
   is_stopped = each(false, true)
   scene(() => {
-    watcher = Draft {}.start()
+    watcher = quick.start()
     since = checkpoint()
     set_peer("pager", :status(503))
     for response in [PeerResponse.down, :ok] {
@@ -985,7 +894,7 @@ test "a removed link is never probed again, and its notices are still delivered 
       wait(1s)
     }
 
-    Draft { names: ["york", "hull"] }.reload(watcher)
+    Draft { ..quick, names: ["york", "hull"] }.reload(watcher)
     removal = checkpoint()
     wait(5s)
     expect watcher.stderr().contains("reloaded: 1 added, 1 removed, 1 kept\n")
@@ -1007,7 +916,7 @@ test "a removed link is never probed again, and its notices are still delivered 
 
 test "a new half-life applies to what's left of a penalty" {
   scene(() => {
-    draft = Draft { penalty: 2000, half_life: 10s }
+    draft = Draft { ..quick, penalty: 2000, half_life: 10s }
     watcher = draft.start()
     answer("leeds", "_^")  // The penalty is 3,866 at 2 s, and half of that at the reload.
     wait(9.1s)
@@ -1021,8 +930,9 @@ test "a new half-life applies to what's left of a penalty" {
 
 test "no part of a refused file takes effect" {
   scene(() => {
-    watcher = Draft {}.start()
+    watcher = quick.start()
     Draft {
+      ..quick,
       names: ["leeds", "york", "hull"],
       windows: [window(-1m, 1h), window(-1m, 1h, "bath")],
     }.reload(watcher)
@@ -1042,9 +952,12 @@ test "no part of a refused file takes effect" {
 
 test "a penalty of 3000, or a window whose links are null, is refused at a reload and hides nothing" {
   scene(() => {
-    watcher = Draft {}.start()
-    for_null = Draft { windows: [window(-1m, 1h).replace(`["leeds"]`, "null")] }
-    for (draft, culprit) in [(Draft { penalty: 3000 }, "suppress_above"), (for_null, "links is")] {
+    watcher = quick.start()
+    for_null = Draft { ..quick, windows: [window(-1m, 1h).replace(`["leeds"]`, "null")] }
+    for (draft, culprit) in [
+      (Draft { ..quick, penalty: 3000 }, "suppress_above"),
+      (for_null, "links is"),
+    ] {
       draft.reload(watcher)
       wait(25ms)
       expect watcher.stderr().lines().last() is some(line)
@@ -1059,14 +972,13 @@ test "a penalty of 3000, or a window whose links are null, is refused at a reloa
 
 test "a window that was already over sends nothing, and a new url keeps the link's state" {
   scene(() => {
-    Draft {}.write()
     set_peer("leeds", :down)
-    watcher = Draft {}.start()
+    watcher = quick.start()
     windows: List<Text> = [window(-1m, -1ms)]
-    Draft { windows }.reload(watcher)
+    Draft { ..quick, windows }.reload(watcher)
     wait(3s)
     expect told("leeds") == "down first_probe"
-    Draft { windows, moved: ["leeds"] }.reload(watcher)
+    Draft { ..quick, windows, moved: ["leeds"] }.reload(watcher)
     wait(1s)
     expect told("leeds") == "down first_probe, up switched"
   })
@@ -1074,7 +986,7 @@ test "a window that was already over sends nothing, and a new url keeps the link
 
 test "a file that's missing or half written is refused, and the next good one is taken" {
   scene(() => {
-    watcher = Draft {}.start()
+    watcher = quick.start()
     if each(true, false) {
       write_file("links.json", `{"links": [`)
     } else {
@@ -1084,7 +996,7 @@ test "a file that's missing or half written is refused, and the next good one is
     watcher.signal(:usr1)
     wait(100ms)
     expect watcher.stderr().count("reload refused: ") == 1
-    Draft { names: ["york"] }.reload(watcher)
+    Draft { ..quick, names: ["york"] }.reload(watcher)
     wait(100ms)
     expect watcher.stderr().ends_with("reloaded: 0 added, 1 removed, 1 kept\n")
   })
@@ -1092,10 +1004,10 @@ test "a file that's missing or half written is refused, and the next good one is
 
 test "however close two signals come, the file is read after the second" {
   scene(() => {
-    watcher = Draft {}.start()
-    Draft { names: ["leeds"] }.reload(watcher)
+    watcher = quick.start()
+    Draft { ..quick, names: ["leeds"] }.reload(watcher)
     wait(1ms * each(0..8))
-    Draft { names: ["hull"] }.reload(watcher)
+    Draft { ..quick, names: ["hull"] }.reload(watcher)
     wait(1s)
     since = checkpoint()
     wait(1s)
@@ -1105,13 +1017,13 @@ test "however close two signals come, the file is read after the second" {
 
 test "a signal during a stop does nothing" {
   scene(() => {
-    watcher = Draft {}.start()
+    watcher = quick.start()
     set_peer("pager", :stall)
     set_peer("leeds", :down)
     wait(1s)
     watcher.signal(each(:term, :hup))
     wait(each(0s, 1s))
-    Draft { names: ["hull"] }.reload(watcher)
+    Draft { ..quick, names: ["hull"] }.reload(watcher)
     expect watcher.wait_for_exit(5.5s) == 1
     expect listed(watcher, "leeds") == ["down"] and not watcher.stderr().contains("reload")
   })
@@ -1160,11 +1072,11 @@ test "an outage is reported if a reload ends its window while a probe hangs" {
 
 // Leaves leeds with a `down` that a window holds for `length`, though the pager works.
 fn hold_outage(length: Duration) -> HostProcess {
-  watcher = Draft {}.start()
+  watcher = quick.start()
   set_peer("pager", :status(503))
   set_peer("leeds", :down)
   wait(200ms)
-  Draft { windows: [window(-1m, length)] }.reload(watcher)
+  Draft { ..quick, windows: [window(-1m, length)] }.reload(watcher)
   wait(100ms)
   set_peer("pager", :ok)
   wait(5s)
@@ -1174,7 +1086,7 @@ fn hold_outage(length: Duration) -> HostProcess {
 
 test "a new window holds a notice that's being retried, and deleting it lets that go" {
   scene(() => {
-    Draft {}.reload(hold_outage(1h))
+    quick.reload(hold_outage(1h))
     wait(1.1s)
     expect told("leeds") == "up first_probe, down switched, down window_ended"
   })
@@ -1182,7 +1094,7 @@ test "a new window holds a notice that's being retried, and deleting it lets tha
 
 test "a removed link's notice is held by the window that it had" {
   scene(() => {
-    Draft { names: ["york"] }.reload(hold_outage(1m))
+    Draft { ..quick, names: ["york"] }.reload(hold_outage(1m))
     wait(54s)
     expect told("leeds") == "up first_probe"
     wait(2.1s)
@@ -1193,9 +1105,9 @@ test "a removed link's notice is held by the window that it had" {
 test "if a name comes back, the new file's windows hold its old notices and then its new" {
   scene(() => {
     watcher = hold_outage(each(10s, 1h))
-    Draft { names: ["york"] }.reload(watcher)
+    Draft { ..quick, names: ["york"] }.reload(watcher)
     wait(1s)
-    Draft { windows: [window(-1m, 1m)], moved: ["leeds"] }.reload(watcher)
+    Draft { ..quick, windows: [window(-1m, 1m)], moved: ["leeds"] }.reload(watcher)
     wait(59s)
     expect told("leeds") == "up first_probe"
     wait(2.1s)
@@ -1205,7 +1117,7 @@ test "if a name comes back, the new file's windows hold its old notices and then
 
 test "a reload doesn't hurry a pager that asked to be left alone" {
   scene(() => {
-    watcher = Draft {}.start()
+    watcher = quick.start()
     since = checkpoint()
     set_peer_behavior("pager", Behavior {
       response: :status(429),
@@ -1214,7 +1126,7 @@ test "a reload doesn't hurry a pager that asked to be left alone" {
 
     set_peer("leeds", :down)
     wait(1s)
-    Draft { timeout: 600ms }.reload(watcher)
+    Draft { ..quick, timeout: 600ms }.reload(watcher)
     wait(1m)
     expect since.outgoing_calls("POST").size == 1
   })
@@ -1222,17 +1134,17 @@ test "a reload doesn't hurry a pager that asked to be left alone" {
 
 test "new damping numbers wait for the link's next switch, or its next probe" {
   scene(() => {
-    watcher = Draft {}.start()
+    watcher = quick.start()
     set_peer("leeds", :down)
     wait(1s)
-    Draft { suppress_above: 900, resume_below: 100, penalty: 1 }.reload(watcher)
+    Draft { ..quick, suppress_above: 900, resume_below: 100, penalty: 1 }.reload(watcher)
     wait(3s)
     expect not watcher.stderr().contains("suppressed")
     set_peer("leeds", :ok)
     wait(3s)
     expect told("leeds") == "up first_probe, down switched"
 
-    Draft { resume_below: 1100 }.reload(watcher)
+    Draft { ..quick, resume_below: 1100 }.reload(watcher)
     wait(1s)
     expect told("leeds") == "up first_probe, down switched, up suppression_lifted"
   })
@@ -1240,7 +1152,7 @@ test "new damping numbers wait for the link's next switch, or its next probe" {
 
 test "whatever fails, an outage whose window a reload deletes is the last thing the team hears" {
   scene(() => {
-    draft = Draft { interval: 10s }
+    draft = Draft { ..quick, interval: 10s }
     var watcher = Draft { ..draft, windows: [window(-1m, 1h)] }.start()
     set_peer("leeds", :down)
     draft.reload(watcher)
@@ -1248,7 +1160,7 @@ test "whatever fails, an outage whose window a reload deletes is the last thing 
     simulate(() => wait(5s))
 
     // A supervisor starts it again if it was killed.
-    if watcher.exit_code() is not none { watcher = start_command("links.json") }
+    if watcher.exit_code() is not none { watcher = draft.launch() }
     wait(2m)
     expect Peers.notices.last_where(notice => notice.link == "leeds")?.state == :down
   })
@@ -1257,7 +1169,7 @@ test "whatever fails, an outage whose window a reload deletes is the last thing 
 // ## A timeout that's longer than a window
 
 // A second penalty would suppress leeds.
-const unhurried = Draft { names: ["leeds"], timeout: 30s, penalty: 2000 }
+const unhurried = Draft { ..quick, names: ["leeds"], timeout: 30s, penalty: 2000 }
 
 test "a link is probed each second up to a short window, so an outage before it is paged" {
   scene(() => {
@@ -1302,15 +1214,16 @@ test "a probe that hangs through one window and into the next delays the report 
 
 // ## Windows that touch or overlap
 
-// A scene's sleeps end on a millisecond, so one could end just before a window that didn't.
-fn this_millisecond() -> Moment { Moment.from_ms(Clock.now().ms()) }
-
 test "windows that touch or overlap have one end, and one probe for it" {
   (second_start, is_reversed) = (each(2s, 5s), each(false, true))
   scene(() => {
     start = this_millisecond()
-    windows: List<Text> = [window_from(start, 700ms, 5s), window_from(start, second_start, 5.5s)]
+    windows: List<Text> = [
+      window(700ms, 5s, origin: start),
+      window(second_start, 5.5s, origin: start),
+    ]
     _ = Draft {
+      ..quick,
       names: ["leeds"],
       timeout: 3s,
       windows: if is_reversed { windows.reversed() } else { windows },
@@ -1348,11 +1261,11 @@ fn fewest_spans(spans: Spans) -> List<(Int, Int)> {
 fn watch_through(spans: [(Int, Int)], fails_at: Slot, fault: Health) -> List<Text> {
   (start, since, earlier) = (this_millisecond(), checkpoint(), Peers.notices.size)
   windows = spans.map(((first, count)) => {
-    window_from(start, 250ms + 500ms * first, 250ms + 500ms * (first + count))
+    window(250ms + 500ms * first, 250ms + 500ms * (first + count), origin: start)
   })
 
   set_peer("leeds", :ok, optional: true)
-  watcher = Draft { names: ["leeds"], timeout: 3s, windows }.start()
+  watcher = Draft { ..quick, names: ["leeds"], timeout: 3s, windows }.start()
   wait(500ms * fails_at)
   set_peer("leeds", fault.response, optional: true)
   wait(start + 16.1s - Clock.now())
@@ -1371,7 +1284,6 @@ test "however its maintenance is split into windows, a link's probes and notices
   fault: Health,
 ) {
   scene(() => {
-    _ = peer_address("leeds")
     as_drawn =
       watch_through(spans.map(((first, count)) => (Int(first), Int(count))), fails_at, fault)
     expect as_drawn == watch_through(fewest_spans(spans), fails_at, fault)
@@ -1404,8 +1316,6 @@ fn start_backlog(names: List<Text>, holdup: Holdup) -> HostProcess {
   watcher
 }
 
-fn site_names(count: Size) -> List<Text> { List.filled_by(count, at => "site{at}") }
-
 test "however notices fall due together, an https pager gets them all, and never in a crowd" (
   link_count: BacklogSize,
   holdup: Holdup,
@@ -1434,10 +1344,10 @@ test "a stop's last try doesn't wait for turns" {
 test "posts that hang hold up no other link's notice" {
   scene(pager: :https, () => {
     set_peer("pager", :stall)
-    watcher = Draft { names: site_names(40) }.start()
+    watcher = Draft { ..quick, names: site_names(40) }.start()
     wait(200ms)
     set_peer("pager", :ok)
-    Draft { names: site_names(41) }.reload(watcher)
+    Draft { ..quick, names: site_names(41) }.reload(watcher)
     wait(50ms)
     expect Peers.notices.map(notice => notice.link) == ["site40"]
   })
@@ -1445,7 +1355,7 @@ test "posts that hang hold up no other link's notice" {
 
 // ## Several failures in a row
 
-const patient = Draft { down_after: 3 }
+const patient = Draft { ..quick, down_after: 3 }
 
 // Gives a link that's probed each second one probe for each mark. ^ is answered, and _ gets a 503.
 fn answer(name: Str, marks: Str) {
@@ -1501,7 +1411,6 @@ test "a link goes down as its third failure finishes, whatever their causes, and
 test "a new link's first notice waits for a good probe or a third failure, and earns no penalty" {
   scene(() => {
     draft = Draft { ..patient, penalty: 2000 }  // A second penalty would suppress a link.
-    draft.write()
     set_peer("leeds", :down)
     set_peer("york", :down)
     watcher = draft.start()
@@ -1541,7 +1450,7 @@ test "a link that keeps failing three probes of four is suppressed at its eighth
 test "a failure is logged in a window too, and none is if down_after is 1 or left out" {
   down_after: Int? = each(none, 1, 3)
   scene(() => {
-    watcher = Draft { down_after, windows: [window(500ms, 1h)] }.start()
+    watcher = Draft { ..quick, down_after, windows: [window(500ms, 1h)] }.start()
     answer("leeds", "____")
     expect logged_of(watcher, "leeds")
       == if down_after == 3 { "is up, {two_failures}, is down" } else { "is up, is down" }
@@ -1550,15 +1459,15 @@ test "a failure is logged in a window too, and none is if down_after is 1 or lef
 
 test "a reload keeps the count, and a new down_after applies from the next probe" {
   scene(() => {
-    watcher = Draft { down_after: 5 }.start()
+    watcher = Draft { ..quick, down_after: 5 }.start()
     answer("leeds", "___")
-    Draft { down_after: 2 }.reload(watcher)
+    Draft { ..quick, down_after: 2 }.reload(watcher)
     wait(50ms)
     expect watcher.stderr().count("reloaded: ") == 1 and told("leeds") == "up first_probe"
     answer("leeds", "_")
     expect told("leeds") == "up first_probe, down switched"
 
-    Draft { down_after: 10 }.reload(watcher)
+    Draft { ..quick, down_after: 10 }.reload(watcher)
     answer("leeds", "_".repeat(12))
     expect watcher.stderr().count("reloaded: ") == 2
     expect logged_of(watcher, "leeds").ends_with("had failure 3 of 5, is down")
@@ -1569,10 +1478,10 @@ test "a reload keeps the count, and a new down_after applies from the next probe
 test "a probe that's under way is judged by the new down_after" {
   (before, after, heard) = each((3, 1, "up first_probe, down switched"), (1, 3, "up first_probe"))
   scene(() => {
-    watcher = Draft { down_after: before }.start()
+    watcher = Draft { ..quick, down_after: before }.start()
     set_peer("leeds", :stall)
     wait(300ms)
-    Draft { down_after: after }.reload(watcher)
+    Draft { ..quick, down_after: after }.reload(watcher)
     wait(700ms)
     expect told("leeds") == heard
   })
@@ -1581,7 +1490,7 @@ test "a probe that's under way is judged by the new down_after" {
 test "a reload with a bad down_after is refused, and the old one holds" {
   scene(() => {
     watcher = patient.start()
-    Draft { down_after: 0 }.reload(watcher)
+    Draft { ..quick, down_after: 0 }.reload(watcher)
     wait(50ms)
     expect watcher.stderr().lines().last() is some(line)
       and line.starts_with("reload refused: ")
@@ -1619,8 +1528,8 @@ test "whatever standard error does, links are paged on time, and its lines come 
   readers: Readers,
 ) {
   scene_with_fake_log(() => {
-    names: [Str] = ["leeds", "york"]
-    write_config(names, half_life: 1s)  // so that they're never suppressed
+    names: List<Text> = ["leeds", "york"]
+    draft = Draft { names, half_life: 1s }  // so that they're never suppressed
     var lines: List<Text> = ["links to watch: 2"]
     for round, reader in readers {
       ErrorStream.reader = reader
@@ -1629,7 +1538,7 @@ test "whatever standard error does, links are paged on time, and its lines come 
         set_peer(name, if is_up { :ok } else { :status(503) })
       }
 
-      if round == 0 { _ = start_command("links.json") }
+      if round == 0 { _ = draft.launch() }
 
       wait(5.5s)
       expect Peers.notices.size == 2 * (round + 1)
@@ -1652,7 +1561,7 @@ test "a stalled log adds 5 s to a stop at most, and gets the last lines if it fl
   scene_with_fake_log(() => {
     ErrorStream.reader = :stalled
     if has_unsent { set_peer("pager", :stall) }
-    watcher = start_watching(["leeds"])
+    watcher = Draft { names: ["leeds"] }.start()
     watcher.signal(signal.kind)
     if has_unsent { wait(5s) }
 
@@ -1670,7 +1579,7 @@ test "a stalled log adds 5 s to a stop at most, and gets the last lines if it fl
 test "a reader that has gone adds nothing to a stop" {
   scene_with_fake_log(() => {
     ErrorStream.reader = :gone
-    watcher = start_watching(["leeds"])
+    watcher = Draft { names: ["leeds"] }.start()
     watcher.signal(:term)
     expect watcher.wait_for_exit(100ms) == 0
   })
@@ -1679,8 +1588,7 @@ test "a reader that has gone adds nothing to a stop" {
 test "the reason for not starting waits for a stalled log too" {
   scene_with_fake_log(() => {
     ErrorStream.reader = :stalled
-    write_config(["leeds", "leeds"])
-    watcher = start_command("links.json")
+    watcher = Draft { names: ["leeds", "leeds"] }.launch()
     wait(4s)
     ErrorStream.reader = :reading
     expect watcher.wait_for_exit(100ms) == 2
@@ -1748,7 +1656,7 @@ test "whatever the sites and the pager do, the team hears what the model says, a
   var ending = Round { ..story[story.size - 1], pager: :well }
   for edit site in ending.sites { site.is_maintenance = false }
   rounds = story + [ending]
-  names: [Str] = ["leeds", "york"]
+  names: List<Text> = ["leeds", "york"]
 
   scene(() => {
     start = Clock.now()
@@ -1762,14 +1670,14 @@ test "whatever the sites and the pager do, the team hears what the model says, a
       }
     }
 
-    write_config(names, windows, half_life: if penalties_last { 1000h } else { 1s })
+    draft = Draft { names, windows, half_life: if penalties_last { 1000h } else { 1s } }
     for n, round in rounds {
       set_peer("pager", round.pager.response, optional: true)
       for at, name in names {
         set_peer(name, round.sites[at].health().response, optional: true)
       }
 
-      if n == 0 { _ = start_command("links.json") }
+      if n == 0 { _ = draft.launch() }
       wait(start + round_start(n + 1) - 500ms - Clock.now())
     }
 
@@ -1803,8 +1711,8 @@ type Extras = List<(Extra, Milliseconds)> where it.size <= 3
 data ReloadRound { links: [LinkRound; 2], pager: Health, extras: Extras }
 type ReloadRounds = List<ReloadRound> where 1 <= it.size <= 12
 
-fn ReloadRound.draft(self, names: [Str]) -> Draft {
-  var draft = Draft { names: ["hull"], half_life: 1000h }
+fn ReloadRound.draft(self, names: [Text]) -> Draft {
+  var draft = Draft { ..quick, names: ["hull"], half_life: 1000h }
   for at, name in names {
     match @links[at].listing {
       :absent => continue
@@ -1854,12 +1762,11 @@ test "whatever is reloaded and whatever the pager does, each link's notices are 
   var ending = ReloadRound { ..story[story.size - 1], pager: :well }
   for edit link in ending.links { link.listing = :plain }
   rounds = story + [ending]
-  names: [Str] = ["leeds", "york"]
+  names: List<Text> = ["leeds", "york"]
 
   scene(() => {
-    _ = peer_address("elsewhere")
     set_peer("elsewhere", :status(503), optional: true)
-    watcher = Draft { names: ["hull"] }.start()
+    watcher = Draft { ..quick, names: ["hull"] }.start()
     for round in rounds {
       set_peer("pager", round.pager.response)
       draft = round.draft(names)
@@ -1870,7 +1777,7 @@ test "whatever is reloaded and whatever the pager does, each link's notices are 
         if extra is :unchanged {
           draft.reload(watcher)
         } else {
-          Draft { penalty: 0 }.reload(watcher)
+          Draft { ..quick, penalty: 0 }.reload(watcher)
         }
 
         wait(Duration.from_ms(pause))
@@ -1933,7 +1840,7 @@ test "however down_after and the windows are changed, a link's notices are the m
 ) {
   rounds = story.flat_map(((round, repeats)) => List.filled(repeats, round))
   scene(() => {
-    draft = Draft { half_life: 1000h }
+    draft = Draft { ..quick, half_life: 1000h }
     watcher = draft.start()
     for round in rounds {
       set_peer("leeds", if round.is_up { :ok } else { :status(503) })
