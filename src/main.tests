@@ -3,14 +3,15 @@ import tasks
 import time
 import unix
 import server/scenarios {
-  Behavior, Checkpoint, CommandResult, PeerResponse, FakeResponse, HostProcess, checkpoint,
-  move_clock, set_peer_behavior, PeerRequest, Peers, peer_address, read_file, run_command, set_peer,
+  Behavior, Checkpoint, CommandResult, PeerResponse, FakeResponse, checkpoint, move_clock,
+  set_peer_behavior, PeerRequest, Peers, peer_address, read_file, run_command, set_peer,
   remove_file, start_command, wait, write_file,
 }
 import ./scenes/draft { Draft, quick, site_names, this_millisecond, window }
 import ./scenes/fakes {
   FakeStream, Health, Reader, Services, logged, post_times, probe_times, told, told_with_times,
 }
+import ./scenes/watcher { Watcher, flapped, flapping }
 
 with scenarios
 with Peers = Services {}, ErrorStream = FakeStream {}
@@ -42,14 +43,6 @@ fn scene_of(program: concurrent fn() -> u8, pager: PagerSettings, story: fn()) {
   for site in ["leeds", "york", "elsewhere"] { _ = peer_address(site) }  // so that they can be set
   variables = pager.variables()
   scenarios.run(program, autostart: false, settings: variables.map(line => line[..]), story)
-}
-
-// Takes a link down, up, down and so on, for one probe each.
-fn flap(name: Str, switches: Int) {
-  for i in 0..switches {
-    set_peer(name, if i % 2 == 0 { :down } else { :ok })
-    wait(10s)
-  }
 }
 
 // ## Probing
@@ -329,37 +322,37 @@ test "--check names a file that's missing" {
 
 test "a flapping link goes quiet, and its state is sent when that lifts, while another is heard" {
   scene(() => {
-    _ = Draft {}.start()
-    flap("leeds", 3)
-    flap("york", 1)
+    watcher = Draft {}.start()
+    watcher.answer("leeds", flapping)
+    watcher.answer("york", "!")
     wait(29m)
-    expect told("leeds") == "up first_probe, down switched, up switched"
+    expect told("leeds") == flapped
     expect told("york") == "up first_probe, down switched"
     wait(2m)
-    expect told("leeds") == "up first_probe, down switched, up switched, down suppression_lifted"
+    expect told("leeds") == "{flapped}, down suppression_lifted"
   })
 }
 
 test "notices wait out a failing pager, and arrive in order, while probing goes on" {
   scene(() => {
-    _ = Draft {}.start()
+    watcher = Draft {}.start()
     set_peer("pager", each(:down, :stall, :drop, :status(500), :status(401), :status(302)))
-    flap("leeds", 2)
+    watcher.answer("leeds", "!^")
     wait(5m)
     expect told("leeds") == "up first_probe" and Peers.probes["york"] == 33
 
     set_peer("pager", :ok)
     wait(75s)
-    expect told("leeds") == "up first_probe, down switched, up switched"
+    expect told("leeds") == flapped
   })
 }
 
 test "a notice whose reply is lost is sent again, and pages once" {
   scene(() => {
-    _ = Draft { names: ["leeds"] }.start()
+    watcher = Draft { names: ["leeds"] }.start()
     since = checkpoint()
     set_peer_behavior("pager", Behavior { delay: 20s })
-    flap("leeds", 1)
+    watcher.answer("leeds", "!")
     wait(30s)
     expect since.outgoing_calls("POST").size > 1
     expect told("leeds") == "up first_probe, down switched"
@@ -368,14 +361,14 @@ test "a notice whose reply is lost is sent again, and pages once" {
 
 test "a busy pager is left alone for as long as it asks" {
   scene(() => {
-    _ = Draft { names: ["leeds"] }.start()
+    watcher = Draft { names: ["leeds"] }.start()
     since = checkpoint()
     set_peer_behavior("pager", Behavior {
       response: :status(429),
       headers: [("retry-after", "120")],
     })
 
-    flap("leeds", 1)
+    watcher.answer("leeds", "!")
     wait(100s)
     expect since.outgoing_calls("POST").size == 1
     wait(20s)
@@ -385,13 +378,13 @@ test "a busy pager is left alone for as long as it asks" {
 
 test "a pager that asks for a day's peace is tried again after 10 minutes" {
   scene(() => {
-    _ = Draft { names: ["leeds"] }.start()
+    watcher = Draft { names: ["leeds"] }.start()
     set_peer_behavior("pager", Behavior {
       response: :status(503),
       headers: [("retry-after", "86400")],
     })
 
-    flap("leeds", 1)  // The first try is 1 s into this.
+    watcher.answer("leeds", "!")  // The first try is 1 s into this.
     set_peer("pager", :ok)
     wait(10m - 10s)
     expect told("leeds") == "up first_probe"
@@ -408,10 +401,10 @@ test "a try has 10 s for the pager's status, and doesn't wait for its body" {
   )
 
   scene(() => {
-    _ = Draft { names: ["leeds"] }.start()
+    watcher = Draft { names: ["leeds"] }.start()
     since = checkpoint()
     set_peer_behavior("pager", behavior)
-    flap("leeds", 1)
+    watcher.answer("leeds", "!")
     wait(10s)
     expect since.outgoing_calls("POST").size == if is_retried { 2 } else { 1 }
   })
@@ -422,15 +415,13 @@ type Percent = Int where 10 <= it <= 60
 test "a pager that fails at random gets each link's notices once, and in order" (failing: Percent) {
   scene(() => {
     names: List<Text> = ["leeds", "york", "hull"]
-    _ = Draft { names }.start()
+    watcher = Draft { names }.start()
     set_peer("pager", :flaky(failing))
-    tasks.each_index(names.size, at => flap(names[at], 2))
+    tasks.each_index(names.size, at => watcher.answer(names[at], "!^"))
     wait(1m)
     set_peer("pager", :ok)
     wait(2m)
-    for name in names {
-      expect told(name) == "up first_probe, down switched, up switched"
-    }
+    for name in names { expect told(name) == flapped }
   })
 }
 
@@ -439,9 +430,9 @@ test "a pager that fails at random gets each link's notices once, and in order" 
 test "a window quiets its own link, and an outage that outlasts it is reported as it ends" {
   scene(() => {
     end = Clock.now() + 125s
-    _ = Draft { windows: [window(5s, 125s)] }.start()
-    flap("leeds", 7)
-    flap("york", 1)
+    watcher = Draft { windows: [window(5s, 125s)] }.start()
+    watcher.answer("leeds", "!^!^!^!")
+    watcher.answer("york", "!")
     wait(35s)
     expect told("leeds") == "up first_probe"
     expect told("york") == "up first_probe, down switched"
@@ -451,22 +442,21 @@ test "a window quiets its own link, and an outage that outlasts it is reported a
     expect Peers.notices.last() is some(last) and end <= last.at < end + 1s
 
     // The seven switches earned nothing, so the link isn't suppressed.
-    set_peer("leeds", :ok)
-    wait(10s)
+    watcher.answer("leeds", "^")
     expect told("leeds") == "up first_probe, down window_ended, up switched"
   })
 }
 
 test "a suppressed link that hangs past its window is reported, through a failing pager" {
   scene(() => {
-    _ = Draft { names: ["leeds"], windows: [window(1m, 122s)] }.start()
-    flap("leeds", 3)
+    watcher = Draft { names: ["leeds"], windows: [window(1m, 122s)] }.start()
+    watcher.answer("leeds", flapping)
     set_peer("leeds", :stall)
     set_peer("pager", :status(500))
     wait(2m)
     set_peer("pager", :ok)
     wait(2m)
-    expect told("leeds") == "up first_probe, down switched, up switched, down window_ended"
+    expect told("leeds") == "{flapped}, down window_ended"
   })
 }
 
@@ -483,7 +473,7 @@ test "a link that comes back in the last moments of its window pages nobody" {
 
 test "a probe that runs into a window raises no notice, and earns no penalty" {
   scene(() => {
-    _ = Draft { names: ["leeds"], windows: [window(11s, 25s)] }.start()
+    watcher = Draft { names: ["leeds"], windows: [window(11s, 25s)] }.start()
     set_peer("leeds", :stall)  // The probe at 10 s times out at 13 s.
     wait(5s)
     set_peer("leeds", :ok)
@@ -491,8 +481,8 @@ test "a probe that runs into a window raises no notice, and earns no penalty" {
     expect told("leeds") == "up first_probe"
 
     // With one penalty more, the second of these would be suppressed.
-    flap("leeds", 2)
-    expect told("leeds") == "up first_probe, down switched, up switched"
+    watcher.answer("leeds", "!^")
+    expect told("leeds") == flapped
   })
 }
 
@@ -577,9 +567,9 @@ test "a window that ended before the start plays no part" {
 
 test "a notice that's still unsent when a window begins is held until it ends" {
   scene(() => {
-    _ = Draft { names: ["leeds"], windows: [window(30s, 3m)] }.start()
+    watcher = Draft { names: ["leeds"], windows: [window(30s, 3m)] }.start()
     set_peer("pager", :down)
-    flap("leeds", 1)
+    watcher.answer("leeds", "!")
     wait(12s)
     set_peer("pager", :ok)
     wait(148s)
@@ -608,13 +598,13 @@ test "a try is cut off as a window begins, and made again when it ends" {
 
 test "setting the date past a window reports the outage, and doesn't lift the suppression" {
   scene(() => {
-    _ = Draft { names: ["leeds"], windows: [window(1h, 2h)] }.start()
-    flap("leeds", 3)
+    watcher = Draft { names: ["leeds"], windows: [window(1h, 2h)] }.start()
+    watcher.answer("leeds", flapping)
     move_clock(3h)
     wait(20s)
     set_peer("leeds", :ok)
     wait(1m)
-    expect told("leeds") == "up first_probe, down switched, up switched, down window_ended"
+    expect told("leeds") == "{flapped}, down window_ended"
   })
 }
 
@@ -624,7 +614,7 @@ test "setting the date back doesn't stop the probes, or lose a notice" {
     wait(3s)
     move_clock(-24h)
     wait(10s)
-    flap("leeds", 1)
+    watcher.answer("leeds", "!")
     expect watcher.stderr().contains(`"leeds" is down`)
     wait(1m)  // The pager refuses it at first, since it seems older than the last one.
     expect told("leeds") == "up first_probe, down switched"
@@ -648,11 +638,11 @@ test "a stop makes a last try at the notices that are waiting" {
   scene(() => {
     watcher = Draft { names: ["leeds"] }.start()
     set_peer("pager", :down)
-    flap("leeds", 2)
+    watcher.answer("leeds", "!^")
     set_peer("pager", :ok)
     watcher.signal(:term)
     expect watcher.wait_for_exit(1s) == 0
-    expect told("leeds") == "up first_probe, down switched, up switched"
+    expect told("leeds") == flapped
   })
 }
 
@@ -660,8 +650,8 @@ test "a hung pager holds up a stop for 5 s at most, and what it missed is listed
   scene(() => {
     watcher = Draft {}.start()
     set_peer("pager", :stall)
-    flap("leeds", 2)
-    flap("york", 1)
+    watcher.answer("leeds", "!^")
+    watcher.answer("york", "!")
     watcher.signal(:term)
     expect watcher.wait_for_exit(5.5s) == 1
     expect watcher.stderr().count("may not know that leeds") == 2
@@ -669,24 +659,16 @@ test "a hung pager holds up a stop for 5 s at most, and what it missed is listed
   })
 }
 
-// Returns the states that a watcher which has stopped listed as unsent for a link, in order.
-fn listed(watcher: HostProcess, name: Str) -> List<Text> {
-  watcher.stderr().lines().filter_map(line => {
-    rest = try line.strip_prefix("the pager may not know that {name} was ")
-    copy rest.cut(' ').0
-  })
-}
-
 test "a stop that has time for one of two notices lists only the other" {
   scene(() => {
     watcher = Draft { names: ["leeds"] }.start()
     set_peer("pager", :down)
-    flap("leeds", 2)
+    watcher.answer("leeds", "!^")
     set_peer("pager", :slow(4.5s))
     watcher.signal(:term)
     expect watcher.wait_for_exit(5.5s) == 1
     expect told("leeds") == "up first_probe, down switched"
-    expect listed(watcher, "leeds") == ["up"]
+    expect watcher.listed("leeds") == ["up"]
   })
 }
 
@@ -694,13 +676,13 @@ test "a stop during a window lists its link's held notice, and sends only anothe
   scene(() => {
     watcher = Draft { windows: [window(25s, 1h)] }.start()
     set_peer("pager", :down)
-    flap("leeds", 1)
-    flap("york", 1)
+    watcher.answer("leeds", "!")
+    watcher.answer("york", "!")
     set_peer("pager", :ok)
     watcher.signal(:term)
     expect watcher.wait_for_exit(5.5s) == 1
-    expect told("leeds") == "up first_probe" and listed(watcher, "leeds") == ["down"]
-    expect told("york") == "up first_probe, down switched" and listed(watcher, "york").is_empty()
+    expect told("leeds") == "up first_probe" and watcher.listed("leeds") == ["down"]
+    expect told("york") == "up first_probe, down switched" and watcher.listed("york").is_empty()
   })
 }
 
@@ -712,7 +694,7 @@ test "a stop tries a pager that had asked to be left alone" {
       headers: [("retry-after", "600")],
     })
 
-    flap("leeds", 1)
+    watcher.answer("leeds", "!")
     set_peer("pager", :ok)
     watcher.signal(:term)
     expect watcher.wait_for_exit(1s) == 0
@@ -725,14 +707,14 @@ test "a long backlog is sent whole and in order at a stop, or else listed that w
   scene(() => {
     set_peer("pager", :down)
     watcher = Draft { names: ["leeds"], half_life: 1s }.start()  // so that it's never suppressed
-    flap("leeds", 39)
+    watcher.answer("leeds", "!^".repeat(19) + "!")
     if is_pager_back { set_peer("pager", :ok) }
     watcher.signal(:term)
     expect watcher.wait_for_exit(5.5s) == if is_pager_back { 0 } else { 1 }
 
     sent = Peers.notices.map(notice => copy notice.state.name)
     states = List.filled_by(40, at => if at % 2 == 0 { copy "up" } else { copy "down" })
-    expect (sent, listed(watcher, "leeds"))
+    expect (sent, watcher.listed("leeds"))
       == if is_pager_back { (states, []) } else { ([], states) }
   })
 }
@@ -741,7 +723,7 @@ test "closing its terminal stops it cleanly, so an unsent notice is listed" {
   scene(() => {
     watcher = Draft { names: ["leeds"] }.start()
     set_peer("pager", :down)
-    flap("leeds", 1)
+    watcher.answer("leeds", "!")
     watcher.signal(:hup)
     expect watcher.wait_for_exit(5.5s) == 1
     expect watcher.stderr().count("may not know that leeds was down") == 1
@@ -752,12 +734,12 @@ test "a second Ctrl-C doesn't lose the list of unsent notices" {
   scene(() => {
     watcher = Draft { names: ["leeds"] }.start()
     set_peer("pager", :down)
-    flap("leeds", 1)
+    watcher.answer("leeds", "!")
     watcher.signal(:int)
     wait(1s)
     watcher.signal(:int)
     expect watcher.wait_for_exit(4.5s) == 1
-    expect listed(watcher, "leeds") == ["down"]
+    expect watcher.listed("leeds") == ["down"]
   })
 }
 
@@ -778,7 +760,7 @@ test "however it's asked to stop, and however often, a notice is delivered or el
   scene(() => {
     watcher = Draft { names: ["leeds"] }.start()
     set_peer("pager", :down)
-    flap("leeds", 1)
+    watcher.answer("leeds", "!")
     set_peer("pager", if is_pager_back { :slow(4.5s) } else { :stall })
     for (signal, pause) in signals {
       watcher.signal(signal.kind)
@@ -787,14 +769,14 @@ test "however it's asked to stop, and however often, a notice is delivered or el
 
     expect watcher.wait_for_exit(5.5s) == if is_pager_back { 0 } else { 1 }
     expect told("leeds").ends_with("down switched") == is_pager_back
-    expect listed(watcher, "leeds") == if is_pager_back { [] } else { ["down"] }
+    expect watcher.listed("leeds") == if is_pager_back { [] } else { ["down"] }
   })
 }
 
 test "a link that recovers while the watcher is off is reported up when it's back" {
   scene(() => {
     watcher = Draft { names: ["leeds"] }.start()
-    flap("leeds", 1)
+    watcher.answer("leeds", "!")
     watcher.signal(each(:term, :kill))
     set_peer("leeds", :ok)
     _ = Draft { names: ["leeds"] }.start()
@@ -820,21 +802,11 @@ test "whatever fails, an outage that outlasts its window is the last thing that 
 
 // ## Reloading
 
-// Suppresses a link that's probed each second, and leaves it down.
-fn suppress(name: Str) {
-  for response in [PeerResponse.down, :ok, :down] {
-    set_peer(name, response)
-    wait(1s)
-  }
-}
-
-const flapped = "up first_probe, down switched, up switched"
-
 test "reloading an unchanged file ten times a second sends nothing, and moves no probe" {
   scene(() => {
     watcher = quick.start()
     set_peer("leeds", :status(503))
-    suppress("york")
+    watcher.answer("york", flapping)
     since = checkpoint()
     for i in 0..100 {
       if i % 10 == 0 {
@@ -871,7 +843,7 @@ test "a window that's added and then extended has one end" {
 test "deleting a window reports its link's outage at once, though it stays suppressed" {
   scene(() => {
     watcher = Draft { ..quick, windows: [window(4s, 1h, "york")] }.start()
-    suppress("york")
+    watcher.answer("york", flapping)
     wait(2s)
     Draft { ..quick, interval: 1m }.reload(watcher)
     wait(100ms)
@@ -889,10 +861,7 @@ test "a removed link is never probed again, and its notices are still delivered 
     watcher = quick.start()
     since = checkpoint()
     set_peer("pager", :status(503))
-    for response in [PeerResponse.down, :ok] {
-      set_peer("leeds", response)
-      wait(1s)
-    }
+    watcher.answer("leeds", "!^")
 
     Draft { ..quick, names: ["york", "hull"] }.reload(watcher)
     removal = checkpoint()
@@ -901,7 +870,7 @@ test "a removed link is never probed again, and its notices are still delivered 
     if is_stopped {
       watcher.signal(:term)
       expect watcher.wait_for_exit(5.5s) == 1
-      expect listed(watcher, "leeds") == ["down", "up"] and listed(watcher, "hull") == ["up"]
+      expect watcher.listed("leeds") == ["down", "up"] and watcher.listed("hull") == ["up"]
     } else {
       set_peer("pager", :ok)
       wait(1m)
@@ -918,7 +887,7 @@ test "a new half-life applies to what's left of a penalty" {
   scene(() => {
     draft = Draft { ..quick, penalty: 2000, half_life: 10s }
     watcher = draft.start()
-    answer("leeds", "_^")  // The penalty is 3,866 at 2 s, and half of that at the reload.
+    watcher.answer("leeds", "_^")  // The penalty is 3,866 at 2 s, and half of that at the reload.
     wait(9.1s)
     Draft { ..draft, half_life: 20s }.reload(watcher)
     wait(27.9s)
@@ -942,8 +911,7 @@ test "no part of a refused file takes effect" {
       and line.starts_with("reload refused: ")
       and line.contains("bath")
 
-    set_peer("leeds", :down)
-    wait(1s)
+    watcher.answer("leeds", "!")
     expect told("leeds") == "up first_probe, down switched" and not Peers.probes.has("hull")
     watcher.signal(:term)
     expect watcher.wait_for_exit(500ms) == 0
@@ -965,7 +933,7 @@ test "a penalty of 3000, or a window whose links are null, is refused at a reloa
         and line.contains(culprit)
     }
 
-    answer("leeds", "_")
+    watcher.answer("leeds", "_")
     expect told("leeds") == "up first_probe, down switched"
   })
 }
@@ -1019,13 +987,12 @@ test "a signal during a stop does nothing" {
   scene(() => {
     watcher = quick.start()
     set_peer("pager", :stall)
-    set_peer("leeds", :down)
-    wait(1s)
+    watcher.answer("leeds", "!")
     watcher.signal(each(:term, :hup))
     wait(each(0s, 1s))
     Draft { ..quick, names: ["hull"] }.reload(watcher)
     expect watcher.wait_for_exit(5.5s) == 1
-    expect listed(watcher, "leeds") == ["down"] and not watcher.stderr().contains("reload")
+    expect watcher.listed("leeds") == ["down"] and not watcher.stderr().contains("reload")
   })
 }
 
@@ -1071,7 +1038,7 @@ test "an outage is reported if a reload ends its window while a probe hangs" {
 }
 
 // Leaves leeds with a `down` that a window holds for `length`, though the pager works.
-fn hold_outage(length: Duration) -> HostProcess {
+fn hold_outage(length: Duration) -> Watcher {
   watcher = quick.start()
   set_peer("pager", :status(503))
   set_peer("leeds", :down)
@@ -1124,8 +1091,7 @@ test "a reload doesn't hurry a pager that asked to be left alone" {
       headers: [("retry-after", "120")],
     })
 
-    set_peer("leeds", :down)
-    wait(1s)
+    watcher.answer("leeds", "!")
     Draft { ..quick, timeout: 600ms }.reload(watcher)
     wait(1m)
     expect since.outgoing_calls("POST").size == 1
@@ -1135,8 +1101,7 @@ test "a reload doesn't hurry a pager that asked to be left alone" {
 test "new damping numbers wait for the link's next switch, or its next probe" {
   scene(() => {
     watcher = quick.start()
-    set_peer("leeds", :down)
-    wait(1s)
+    watcher.answer("leeds", "!")
     Draft { ..quick, suppress_above: 900, resume_below: 100, penalty: 1 }.reload(watcher)
     wait(3s)
     expect not watcher.stderr().contains("suppressed")
@@ -1174,8 +1139,8 @@ const unhurried = Draft { ..quick, names: ["leeds"], timeout: 30s, penalty: 2000
 test "a link is probed each second up to a short window, so an outage before it is paged" {
   scene(() => {
     (start, since) = (Clock.now(), checkpoint())
-    _ = Draft { ..unhurried, penalty: 1000, windows: [window(30s, 40s)] }.start()
-    answer("leeds", "^".repeat(11) + "_".repeat(12) + "^".repeat(20))
+    watcher = Draft { ..unhurried, penalty: 1000, windows: [window(30s, 40s)] }.start()
+    watcher.answer("leeds", "^".repeat(11) + "_".repeat(12) + "^".repeat(20))
     expect probe_times(since, "leeds").first_items(31) == List.filled_by(30, at => at) + [40]
     expect told_with_times(start) == "0 up first_probe, 12 down switched, 24 up switched"
   })
@@ -1297,7 +1262,7 @@ type Holdup = retry_after | slow_sites | shared_window
 type BacklogSize = Int where 1 <= it <= 40
 
 // Starts a watcher whose links' first notices all fall due 5 s from now.
-fn start_backlog(names: List<Text>, holdup: Holdup) -> HostProcess {
+fn start_backlog(names: List<Text>, holdup: Holdup) -> Watcher {
   due = Clock.now() + 5s
   var draft = Draft { names, interval: 4s, timeout: 10s }
   draft.write()
@@ -1357,30 +1322,14 @@ test "posts that hang hold up no other link's notice" {
 
 const patient = Draft { ..quick, down_after: 3 }
 
-// Gives a link that's probed each second one probe for each mark. ^ is answered, and _ gets a 503.
-fn answer(name: Str, marks: Str) {
-  for mark in marks.bytes {
-    set_peer(name, if mark == '^' { :ok } else { :status(503) })
-    wait(1s)
-  }
-}
-
-// Returns what the log has said about a link, without the causes.
-fn logged_of(watcher: HostProcess, name: Str) -> Text {
-  watcher.stderr()
-    .lines()
-    .filter_map(line => copy (try line.strip_prefix("\"{name}\" ")).cut(':').0)
-    .join(", ")
-}
-
 const two_failures = "had failure 1 of 3, had failure 2 of 3"
 
 test "a link that keeps failing two probes of three sends nothing, and is never suppressed" {
   scene(() => {
     watcher = patient.start()
-    answer("leeds", "__^".repeat(20))
+    watcher.answer("leeds", "__^".repeat(20))
     expect told("leeds") == "up first_probe" and not watcher.stderr().contains("suppressed")
-    expect logged_of(watcher, "leeds") == "is up" + ", {two_failures}".repeat(20)
+    expect watcher.logged_of("leeds") == "is up" + ", {two_failures}".repeat(20)
   })
 }
 
@@ -1388,22 +1337,20 @@ test "a link goes down as its third failure finishes, whatever their causes, and
   scene(() => {
     start = Clock.now()
     watcher = patient.start()
-    for response in [PeerResponse.status(503), :stall, :down] {
-      expect told("leeds") == "up first_probe"
-      set_peer("leeds", response)
-      wait(1s)
-    }
+    watcher.answer("leeds", "_~")
+    expect told("leeds") == "up first_probe"
+    watcher.answer("leeds", "!")
 
     expect told("leeds") == "up first_probe, down switched"
     expect Peers.notices.last() is some(last) and 3s <= last.at - start < 3.1s
 
     log_so_far = watcher.stderr()
-    expect logged_of(watcher, "leeds") == "is up, {two_failures}, is down"
+    expect watcher.logged_of("leeds") == "is up, {two_failures}, is down"
     expect log_so_far.lines().any(line => line.contains("failure 1 of 3") and line.contains("503"))
     expect log_so_far.lines().any(line => line.contains("failure 2 of 3") and line.contains("time"))
-    answer("leeds", "_____")
+    watcher.answer("leeds", "_____")
     expect told("leeds") == "up first_probe, down switched" and watcher.stderr() == log_so_far
-    answer("leeds", "^")
+    watcher.answer("leeds", "^")
     expect told("leeds") == flapped
   })
 }
@@ -1416,15 +1363,15 @@ test "a new link's first notice waits for a good probe or a third failure, and e
     watcher = draft.start()
     wait(1s)
     expect Peers.notices.is_empty()
-    answer("leeds", "^")
+    watcher.answer("leeds", "^")
     expect told("leeds") == "up first_probe" and told("york") == "down first_probe"
     wait(10s)
     expect Peers.notices.size == 2 and not watcher.stderr().contains("suppressed")
-    expect logged_of(watcher, "leeds") == "{two_failures}, is up"
-    expect logged_of(watcher, "york") == "{two_failures}, is down"
+    expect watcher.logged_of("leeds") == "{two_failures}, is up"
+    expect watcher.logged_of("york") == "{two_failures}, is down"
 
     set_peer("york", :ok)
-    answer("leeds", "___")
+    watcher.answer("leeds", "___")
     expect told("leeds") == "up first_probe, down switched"
     expect told("york") == "down first_probe, up switched"
   })
@@ -1434,11 +1381,11 @@ test "a link that keeps failing three probes of four is suppressed at its eighth
   scene(() => {
     start = Clock.now()
     watcher = patient.start()
-    answer("leeds", "___^__")
+    watcher.answer("leeds", "___^__")
     expect not watcher.stderr().contains("suppressed")
-    answer("leeds", "_")
+    watcher.answer("leeds", "_")
     expect watcher.stderr().contains(`"leeds" is flapping`)
-    answer("leeds", "^___".repeat(10))
+    watcher.answer("leeds", "^___".repeat(10))
     expect told("leeds") == flapped
     expect Peers.notices
         .filter(notice => notice.link == "leeds")
@@ -1451,8 +1398,8 @@ test "a failure is logged in a window too, and none is if down_after is 1 or lef
   down_after: Int? = each(none, 1, 3)
   scene(() => {
     watcher = Draft { ..quick, down_after, windows: [window(500ms, 1h)] }.start()
-    answer("leeds", "____")
-    expect logged_of(watcher, "leeds")
+    watcher.answer("leeds", "____")
+    expect watcher.logged_of("leeds")
       == if down_after == 3 { "is up, {two_failures}, is down" } else { "is up, is down" }
   })
 }
@@ -1460,17 +1407,17 @@ test "a failure is logged in a window too, and none is if down_after is 1 or lef
 test "a reload keeps the count, and a new down_after applies from the next probe" {
   scene(() => {
     watcher = Draft { ..quick, down_after: 5 }.start()
-    answer("leeds", "___")
+    watcher.answer("leeds", "___")
     Draft { ..quick, down_after: 2 }.reload(watcher)
     wait(50ms)
     expect watcher.stderr().count("reloaded: ") == 1 and told("leeds") == "up first_probe"
-    answer("leeds", "_")
+    watcher.answer("leeds", "_")
     expect told("leeds") == "up first_probe, down switched"
 
     Draft { ..quick, down_after: 10 }.reload(watcher)
-    answer("leeds", "_".repeat(12))
+    watcher.answer("leeds", "_".repeat(12))
     expect watcher.stderr().count("reloaded: ") == 2
-    expect logged_of(watcher, "leeds").ends_with("had failure 3 of 5, is down")
+    expect watcher.logged_of("leeds").ends_with("had failure 3 of 5, is down")
     expect told("leeds") == "up first_probe, down switched"
   })
 }
@@ -1496,9 +1443,9 @@ test "a reload with a bad down_after is refused, and the old one holds" {
       and line.starts_with("reload refused: ")
       and line.contains("down_after")
 
-    answer("leeds", "__")
+    watcher.answer("leeds", "__")
     expect told("leeds") == "up first_probe"
-    answer("leeds", "_")
+    watcher.answer("leeds", "_")
     expect told("leeds") == "up first_probe, down switched"
   })
 }
@@ -1508,7 +1455,7 @@ test "a suppressed link that starts failing as its window ends is reported, thro
   scene(() => {
     watcher =
       Draft { ..patient, windows: [window(9.5s, if is_cut_short { 1h } else { 11.95s })] }.start()
-    answer("leeds", "___^___^^^^")
+    watcher.answer("leeds", "___^___^^^^")
     set_peer("leeds", :status(503))
     if is_cut_short { patient.reload(watcher) }
     wait(500ms)  // The probe for the window's end has failed, and so has the one at 12 s.

@@ -1,6 +1,7 @@
 // How a scene writes the watcher's file, and starts or reloads the watcher with it.
 import json
-import server/scenarios { HostProcess, peer_address, start_command, wait, write_file }
+import server/scenarios { peer_address, start_command, wait, write_file }
+import ./watcher { Watcher }
 
 // A file with README.md's damping numbers, so a third quick switch suppresses a link for about
 // 30 minutes. A setting that's none is left out, and then a link is probed every 10 s, for 3 s.
@@ -48,19 +49,19 @@ fn Draft.probe(self) -> Text? {
 }
 
 // Starts the watcher, and returns at once.
-pub fn Draft.launch(self) -> HostProcess {
+pub fn Draft.launch(self) -> Watcher {
   @write()
-  start_command("links.json")
+  Watcher { process: start_command("links.json"), interval: @interval else 10s }
 }
 
 // Starts the watcher, and returns just before the first link's second turn.
-pub fn Draft.start(self) -> HostProcess {
+pub fn Draft.start(self) -> Watcher {
   watcher = @launch()
-  wait((@interval else 10s) * 9 / 10)
+  wait(watcher.interval * 9 / 10)
   watcher
 }
 
-pub fn Draft.reload(self, watcher: HostProcess) {
+pub fn Draft.reload(self, watcher: Watcher) {
   @write()
   watcher.signal(:usr1)
 }

@@ -47,11 +47,12 @@ pub Services is Peers {
   }
 }
 
-pub table Health | response: PeerResponse {
-  well           | :ok
-  refusing       | :down
-  hung           | :stall
-  erring         | :status(500)
+// How a site or the pager treats a call, and the mark that stands for it in `Watcher.answer`.
+pub table Health | mark: u8 | response: PeerResponse {
+  well           | '^'      | :ok
+  refusing       | '!'      | :down
+  hung           | '~'      | :stall
+  erring         | '_'      | :status(503)
 }
 
 // Returns what the team has been told about a link.
