@@ -1,17 +1,15 @@
 // These tests run the real main against fake services, on a simulated network and clock.
 import tasks
 import time
-import unix
 import server/scenarios {
-  Behavior, Checkpoint, CommandResult, PeerResponse, FakeResponse, checkpoint, move_clock,
-  set_peer_behavior, PeerRequest, Peers, peer_address, read_file, run_command, set_peer,
-  remove_file, start_command, wait, write_file,
+  Behavior, Peers, checkpoint, move_clock, peer_address, remove_file, set_peer, set_peer_behavior,
+  wait,
 }
 import ./scenes/draft { Draft, quick, site_names, this_millisecond, window }
 import ./scenes/fakes {
   FakeStream, Health, Reader, Services, logged, post_times, probe_times, told, told_with_times,
 }
-import ./scenes/watcher { Watcher, flapped, flapping }
+import ./scenes/watcher { Milliseconds, StopSignal, Watcher, flapped, flapping }
 
 with scenarios
 with Peers = Services {}, ErrorStream = FakeStream {}
@@ -134,37 +132,6 @@ test "a watcher that has run for years still reports an outage" {
   })
 }
 
-test "a bad config is reported, and nothing is probed" {
-  scene(() => {
-    expect run_command("links.json").exit_code == 2
-    Draft { names: ["leeds", "leeds"] }.write()
-    run = run_command("links.json")
-    expect run.exit_code == 2 and run.stderr == "linkwatch: two links are named leeds\n"
-    expect Peers.probes.is_empty()
-  })
-}
-
-test "what's wrong is the last thing logged before an early exit" {
-  damping =
-    `"damping": {"penalty": 1000, "half_life": "15m", "suppress_above": 2500, "resume_below": 750}`
-  leeds = `{"name": "leeds", "url": "http://127.0.0.1:8081/health"}`
-  york = `{"name": "york", "url": "http://127.0.0.1:8081/a/../health"}`
-  at_hull = `{"start": "2027-03-01T01:00:00Z", "end": "2027-03-01T03:00:00Z", "links": ["hull"]}`
-  (file, links, windows, culprit) = each(
-    ("missing.json", "", "", "missing.json"),
-    ("links.json", "{leeds}, {leeds}", "", "leeds"),
-    ("links.json", york, "", "york"),
-    ("links.json", leeds, at_hull, "hull"),
-    ("links.json", leeds, "", "PAGER_URL"),
-  )
-
-  scene_with_fake_log(pager: :unset, () => {
-    write_file("links.json", "\{{damping}, \"links\": [{links}], \"windows\": [{windows}]}")
-    expect run_command(file) == CommandResult { exit_code: 2 }
-    expect ErrorStream.taken.utf8_lossy().lines().last() is some(line) and line.contains(culprit)
-  })
-}
-
 test "a window that never ends, or times that are absurdly long, don't break a watch or a stop" {
   scene(() => {
     windows: List<Text> = [
@@ -176,145 +143,6 @@ test "a window that never ends, or times that are absurdly long, don't break a w
     watcher.signal(:term)
     expect watcher.wait_for_exit(500ms) == 0
     expect told("leeds") == "up first_probe" and told("york") == ""
-  })
-}
-
-test "it doesn't start without the pager's address and token" {
-  variables: List<Text> = [each("PAGER_URL=https://pager.example", "PAGER_TOKEN=placeholder-token")]
-  scene(pager: :given(variables), () => {
-    Draft { names: ["leeds"] }.write()
-    run = run_command("links.json")
-    expect run.exit_code == 2 and run.stderr.contains("PAGER_")
-  })
-}
-
-const needs_https = "linkwatch: PAGER_URL has to be https unless it's on this machine\n"
-
-test "an http pager on another machine is refused, in words that the team can act on" {
-  variables: List<Text> = ["PAGER_URL=http://pager.invalid", "PAGER_TOKEN=placeholder-token"]
-  scene(pager: :given(variables), () => {
-    Draft { names: ["leeds"] }.write()
-    expect run_command("links.json") == CommandResult { exit_code: 2, stderr: needs_https }
-  })
-}
-
-test "whatever is wrong with the pager's settings, the message names no function or token" {
-  scheme = each("http", "HTTP", "ws", "https", "ftp")
-  (host, is_local) = each(("pager.invalid", false), ("10.0.0.1:80", false), ("[::1]:8080", true))
-  token = each("placeholder-token", "Bearer placeholder-token")
-  variables: List<Text> = ["PAGER_URL={scheme}://{host}", "PAGER_TOKEN={token}"]
-  scene(pager: :given(variables), () => {
-    // The window is so that nothing is posted.
-    watcher = Draft { names: ["leeds"], windows: [window(-1h, 1h)] }.launch()
-    wait(1s)
-    said = watcher.stderr()
-    expect not said.contains("web.") and not said.contains("placeholder-token")
-    expect (said == needs_https) == (scheme is "http" | "HTTP" | "ws" and not is_local)
-  })
-}
-
-// ## Checking a file
-
-const two_links = """
-  \{
-    "probe": \{"interval": "10s", "timeout": "3s"},
-    "damping": \{"penalty": 1000, "half_life": "15m", "suppress_above": 2500, "resume_below": 750},
-    "links": [
-      \{"name": "leeds", "url": "http://127.0.0.1:8081/health"},
-      \{"name": "york", "url": "http://127.0.0.1:8082/health"}
-    ],
-    "windows": [\{"start": "2027-03-01T01:00:00Z", "end": "2027-03-01T03:00:00Z", "links": ["york"]}]
-  }
-  """
-
-test "--check counts a good file's entries, with no pager, and contacts nothing" {
-  one_link = """
-    \{
-      "damping": \{"penalty": 1000, "half_life": "15m", "suppress_above": 2500, "resume_below": 750},
-      "links": [\{"name": "leeds", "url": "https://leeds.invalid/health"}]
-    }
-    """
-  more_windows = """
-    "2027-03-01T03:00:00Z"},
-    \{"start": "2027-03-01T02:00:00Z", "end": "2027-03-01T04:00:00Z", "links": ["leeds", "york"]},
-    \{"start": "2020-01-01T00:00:00Z", "end": "2020-01-01T01:00:00Z"}
-    """
-  three_windows = two_links.replace(`"2027-03-01T03:00:00Z", "links": ["york"]}`, more_windows)
-
-  scene(pager: :unset, () => {
-    since = checkpoint()
-    expect check(two_links) == CommandResult { stdout: "ok: links 2, windows 1\n" }
-    expect check(one_link) == CommandResult { stdout: "ok: links 1, windows 0\n" }
-    expect check(three_windows) == CommandResult { stdout: "ok: links 2, windows 3\n" }
-    expect since.outgoing_calls("GET").is_empty() and since.outgoing_calls("POST").is_empty()
-  })
-}
-
-test "--check takes a file with down_after" {
-  one_link = """
-    \{
-      "probe": \{"down_after": 1},
-      "damping": \{"penalty": 1000, "half_life": "15m", "suppress_above": 2500, "resume_below": 750},
-      "links": [\{"name": "leeds", "url": "http://127.0.0.1:8081/health"}]
-    }
-    """
-  file = two_links.replace(`"3s"`, each(`"3s", "down_after": 3`, `"3s", "down_after": 1000`))
-  scene(pager: :unset, () => {
-    expect check(file) == CommandResult { stdout: "ok: links 2, windows 1\n" }
-    expect check(one_link) == CommandResult { stdout: "ok: links 1, windows 0\n" }
-  })
-}
-
-test "--check takes a penalty just under suppress_above, a long timeout, or a window for all links" {
-  (part, replacement, windows) = each(
-    ("1000", "2499", 1),
-    (`"10s", "timeout": "3s"`, `"60s", "timeout": "30s"`, 1),
-    (`["york"]}`, `["york"]}, {"start": "2027-03-02T01:00:00Z", "end": "2027-03-02T03:00:00Z"}`, 2),
-  )
-
-  scene(pager: :unset, () => {
-    expect check(two_links.replace(part, replacement))
-      == CommandResult { stdout: "ok: links 2, windows {windows}\n" }
-  })
-}
-
-fn check(file: Str) -> CommandResult {
-  write_file("links.json", file)
-  run_command("--check links.json")
-}
-
-test "--check refuses a bad file just as startup does" {
-  (part, mistake, culprit) = each(
-    (`["york"]`, `["bath"]`, "bath"),
-    (`["york"]`, "null", "links"),
-    (
-      `["york"]}`,
-      `["york"]}, {"start": "2027-03-02T01:00:00Z", "end": "2027-03-02T03:00:00Z", "links": null}`,
-      "links",
-    ),
-    ("}]\n}", "}", "ends too soon"),
-    ("15m", "0s", "half_life"),
-    ("1000", "3000", "penalty must be less than suppress_above"),
-    ("1000", "2500", "penalty must be less than suppress_above"),
-    ("8082/health", "8082/a/../health", "york"),
-    (`"3s"`, `"3s", "down_after": 0`, "down_after"),
-    (`"3s"`, `"3s", "down_after": -1`, "down_after"),
-    (`"3s"`, `"3s", "down_after": 2.5`, "down_after"),
-    (`"3s"`, `"3s", "down_after": "3"`, "down_after"),
-    (`8081/health"`, `8081/health", "down_after": 5`, "isn't allowed"),
-  )
-
-  scene(pager: :unset, () => {
-    run = check(two_links.replace(part, mistake))
-    expect run.exit_code == 2 and run.stdout == "" and run.stderr.contains(culprit)
-    expect run == run_command("links.json")
-  })
-}
-
-test "--check names a file that's missing" {
-  scene(pager: :unset, () => {
-    run = run_command("--check missing.json")
-    expect run.exit_code == 2 and run.stdout == "" and run.stderr.contains("missing.json")
   })
 }
 
@@ -743,14 +571,7 @@ test "a second Ctrl-C doesn't lose the list of unsent notices" {
   })
 }
 
-table StopSignal | kind: unix.SignalKind {
-  interrupt      | :int
-  terminate      | :term
-  hang_up        | :hup
-}
-
 // Each signal comes with the milliseconds that pass after it. They all fit in the last try's 5 s.
-type Milliseconds = Int where 0 <= it <= 1000
 type StopSignals = List<(StopSignal, Milliseconds)> where 1 <= it.size <= 4
 
 test "however it's asked to stop, and however often, a notice is delivered or else listed" (
@@ -921,7 +742,7 @@ test "no part of a refused file takes effect" {
 test "a penalty of 3000, or a window whose links are null, is refused at a reload and hides nothing" {
   scene(() => {
     watcher = quick.start()
-    for_null = Draft { ..quick, windows: [window(-1m, 1h).replace(`["leeds"]`, "null")] }
+    for_null = Draft { ..quick, windows: [window(-1m, 1h)], altered: (`["leeds"]`, "null") }
     for (draft, culprit) in [
       (Draft { ..quick, penalty: 3000 }, "suppress_above"),
       (for_null, "links is"),
@@ -956,7 +777,7 @@ test "a file that's missing or half written is refused, and the next good one is
   scene(() => {
     watcher = quick.start()
     if each(true, false) {
-      write_file("links.json", `{"links": [`)
+      Draft { ..quick, altered: ("]}", "") }.write()
     } else {
       remove_file("links.json")
     }

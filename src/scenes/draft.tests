@@ -16,11 +16,24 @@ pub data Draft {
   half_life: Duration = 15m,
   suppress_above: Int = 2500,
   resume_below: Int = 750,
+
+  // For what those can't say: a part of the file's text, which has no spaces, and what replaces it.
+  altered: (Text, Text)? = none,
 }
 
 pub const quick = Draft { interval: 1s, timeout: 500ms }
 
 pub fn Draft.write(self) {
+  var text = @json()
+  if @altered is some((part, replacement)) {
+    expect text.count(part) == 1
+    text = text.replace(part, replacement)
+  }
+
+  write_file("links.json", text)
+}
+
+fn Draft.json(self) -> Text {
   links = @names.map(name => {
     peer = if @moved.has(name) { "elsewhere" } else { name[..] }
     json.object().put("name", name).put("url", "{peer_address(peer)}/health").finish()
@@ -35,7 +48,7 @@ pub fn Draft.write(self) {
 
   var file = json.object().raw("damping", damping).raw_list("links", links)
   if @probe() is some(probe) { file = file.raw("probe", probe) }
-  write_file("links.json", file.raw_list("windows", @windows).finish())
+  file.raw_list("windows", @windows).finish()
 }
 
 fn Draft.probe(self) -> Text? {

@@ -22,6 +22,15 @@ pub const flapping = "!^!"
 // What the team has been told of a link that began up, and went down and came back.
 pub const flapped = "up first_probe, down switched, up switched"
 
+pub table StopSignal | kind: unix.SignalKind {
+  interrupt          | :int
+  terminate          | :term
+  hang_up            | :hup
+}
+
+// A generated pause after a signal.
+pub type Milliseconds = Int where 0 <= it <= 1000
+
 pub fn Watcher.signal(self, kind: unix.SignalKind) { @process.signal(kind) }
 
 pub fn Watcher.exit_code(self) -> Int? { @process.exit_code() }
