@@ -44,6 +44,17 @@ test "--check counts a good file's entries, with no pager, and contacts nothing"
   })
 }
 
+test "--check counts windows as they're written, though they touch in different time zones" {
+  windows: List<Text> = [
+    `{"start":"2027-03-01T02:00:00+01:00","end":"2027-03-01T01:30:00Z","links":["york"]}`,
+    `{"start":"2027-03-01T01:30:00Z","end":"2027-03-01T03:00:00Z","links":["york"]}`,
+  ]
+
+  scene(pager: :unset, () => {
+    expect check(Draft { windows }) == passed(links: 2, windows: 2)
+  })
+}
+
 test "--check takes a file with down_after" {
   scene(pager: :unset, () => {
     expect check(Draft { ..good, down_after: each(3, 1000) }) == passed(links: 2, windows: 1)
@@ -65,15 +76,24 @@ fn unsendable() -> Draft {
 }
 
 test "--check refuses a bad file just as startup does" {
+  of_no_length = `{"start":"2027-03-01T01:00:00Z","end":"2027-03-01T02:00:00+01:00"}`
+  ftp_for_york = (peer_address("york"), peer_address("york").replace("http:", "ftp:"))
   scene(pager: :unset, () => {
     (draft, culprit) = each(
       (Draft { ..good, altered: (`["york"]`, `["bath"]`) }, "bath"),
       (Draft { ..good, altered: (`["york"]`, "null") }, "links"),
       (Draft { windows: [for_york, for_all], altered: (`Z"}`, `Z","links":null}`) }, "links"),
+      (Draft { ..good, altered: (`["york"]`, "[]") }, "empty list of links"),
+      (Draft { windows: [of_no_length] }, "must end after it starts"),
       (Draft { ..good, altered: ("}]}", "}") }, "ends too soon"),
       (Draft { ..good, half_life: 0s }, "half_life"),
       (Draft { ..good, penalty: 3000 }, "penalty must be less than suppress_above"),
       (Draft { ..good, penalty: 2500 }, "penalty must be less than suppress_above"),
+      (Draft { resume_below: 2500 }, "resume_below must be less than suppress_above"),
+      (Draft { timeout: 0s }, "probe.timeout"),
+      (Draft { names: [] }, "no links to watch"),
+      (Draft { altered: (`"york"`, `" "`) }, "blank"),
+      (Draft { altered: ftp_for_york }, "the url of york"),
       (unsendable(), "york"),
       (Draft { ..good, down_after: 0 }, "down_after"),
       (Draft { ..good, down_after: -1 }, "down_after"),
