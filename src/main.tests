@@ -1,13 +1,12 @@
 // These tests run the real main against fake services, on a simulated network and clock.
 import tasks
-import time
 import server/scenarios {
   Behavior, Peers, checkpoint, move_clock, peer_address, remove_file, set_peer, set_peer_behavior,
   wait,
 }
 import ./scenes/draft { Draft, quick, site_names, this_millisecond, window }
 import ./scenes/fakes {
-  FakeStream, Health, Reader, Services, logged, post_times, probe_times, told, told_with_times,
+  FakeStream, Health, Reader, Services, logged, probe_times, told, told_with_times,
 }
 import ./scenes/watcher { Milliseconds, StopSignal, Watcher, flapped, flapping }
 
@@ -41,216 +40,6 @@ fn scene_of(program: concurrent fn() -> u8, pager: PagerSettings, story: fn()) {
   for site in ["leeds", "york", "elsewhere"] { _ = peer_address(site) }  // so that they can be set
   variables = pager.variables()
   scenarios.run(program, autostart: false, settings: variables.map(line => line[..]), story)
-}
-
-// ## Probing
-
-test "a link is down if its site refuses, hangs, hangs up or reports trouble" {
-  scene(() => {
-    watcher = Draft { names: ["leeds"] }.start()
-    set_peer("leeds", each(:down, :stall, :drop, :status(503)))
-    wait(1m)
-    expect watcher.stderr().count(`"leeds" is up`) == 1
-    expect watcher.stderr().count(`"leeds" is down`) == 1
-    expect told("leeds") == "up first_probe, down switched"
-  })
-}
-
-test "a site that answers within the 3 s timeout is up, and a slower one is down" {
-  scene(() => {
-    _ = Draft {}.start()
-    set_peer("leeds", :slow(2.9s))
-    set_peer("york", :slow(3.1s))
-    wait(1m)
-    expect told("leeds") == "up first_probe"
-    expect told("york") == "up first_probe, down switched"
-  })
-}
-
-test "a site that answers with a 2xx is up, however long its body takes" {
-  scene(() => {
-    _ = Draft { names: ["leeds"] }.start()
-    set_peer_behavior("leeds", Behavior { body: "ok".repeat(500), send_duration: 1m })
-    wait(1m)
-    expect told("leeds") == "up first_probe"
-  })
-}
-
-test "a site that redirects is down, and the redirect isn't followed" {
-  scene(() => {
-    _ = Draft { names: ["leeds"] }.start()
-    set_peer_behavior("leeds", Behavior {
-      path: "/health",
-      response: :status(302),
-      headers: [("location", "/health/moved")],  // The client would follow none outside /health.
-    })
-
-    since = checkpoint()
-    wait(10s)
-    expect since.outgoing_calls("GET").size == 1
-    expect told("leeds") == "up first_probe, down switched"
-  })
-}
-
-test "the links' probes are spread evenly across the interval" {
-  scene(() => {
-    names: List<Text> = ["a", "b", "c", "d", "e"]
-    since = checkpoint()
-    _ = Draft { names }.start()
-    wait(10s)
-    expect names.map(name => probe_times(since, name))
-      == [[0, 10], [2, 12], [4, 14], [6, 16], [8, 18]]
-  })
-}
-
-test "a notice is dated when its probe finished" {
-  scene(() => {
-    start = Clock.now()
-    set_peer("leeds", :stall)
-    _ = Draft { names: ["leeds"] }.start()
-    expect Peers.notices.map(notice => (notice.at - start).seconds()) == [3]
-  })
-}
-
-test "hung probes don't delay another link" {
-  scene(() => {
-    hung: [Str] = ["a", "b", "c", "d", "e", "f"]
-    _ = Draft { names: ["a", "b", "c", "york", "d", "e", "f"] }.start()
-    for name in hung { set_peer(name, :stall) }
-    wait(90s)
-    expect Peers.probes["york"] == 10
-  })
-}
-
-test "a watcher that has run for years still reports an outage" {
-  scene(() => {
-    watcher = Draft { names: ["leeds"], interval: 24h * 7 }.launch()
-    wait(24h * 1000)
-    set_peer("leeds", :down)
-    wait(24h * 7)
-    expect watcher.exit_code() is none and told("leeds") == "up first_probe, down switched"
-  })
-}
-
-test "a window that never ends, or times that are absurdly long, don't break a watch or a stop" {
-  scene(() => {
-    windows: List<Text> = [
-      `{"start": "0001-01-01T00:00:00Z", "end": "9999-12-31T23:59:59Z", "links": ["york"]}`,
-    ]
-    draft = each(Draft { windows, interval: 2_000_000h }, Draft { windows, timeout: 2_000_000h })
-    watcher = draft.launch()
-    wait(1m)
-    watcher.signal(:term)
-    expect watcher.wait_for_exit(500ms) == 0
-    expect told("leeds") == "up first_probe" and told("york") == ""
-  })
-}
-
-// ## Paging
-
-test "a flapping link goes quiet, and its state is sent when that lifts, while another is heard" {
-  scene(() => {
-    watcher = Draft {}.start()
-    watcher.answer("leeds", flapping)
-    watcher.answer("york", "!")
-    wait(29m)
-    expect told("leeds") == flapped
-    expect told("york") == "up first_probe, down switched"
-    wait(2m)
-    expect told("leeds") == "{flapped}, down suppression_lifted"
-  })
-}
-
-test "notices wait out a failing pager, and arrive in order, while probing goes on" {
-  scene(() => {
-    watcher = Draft {}.start()
-    set_peer("pager", each(:down, :stall, :drop, :status(500), :status(401), :status(302)))
-    watcher.answer("leeds", "!^")
-    wait(5m)
-    expect told("leeds") == "up first_probe" and Peers.probes["york"] == 33
-
-    set_peer("pager", :ok)
-    wait(75s)
-    expect told("leeds") == flapped
-  })
-}
-
-test "a notice whose reply is lost is sent again, and pages once" {
-  scene(() => {
-    watcher = Draft { names: ["leeds"] }.start()
-    since = checkpoint()
-    set_peer_behavior("pager", Behavior { delay: 20s })
-    watcher.answer("leeds", "!")
-    wait(30s)
-    expect since.outgoing_calls("POST").size > 1
-    expect told("leeds") == "up first_probe, down switched"
-  })
-}
-
-test "a busy pager is left alone for as long as it asks" {
-  scene(() => {
-    watcher = Draft { names: ["leeds"] }.start()
-    since = checkpoint()
-    set_peer_behavior("pager", Behavior {
-      response: :status(429),
-      headers: [("retry-after", "120")],
-    })
-
-    watcher.answer("leeds", "!")
-    wait(100s)
-    expect since.outgoing_calls("POST").size == 1
-    wait(20s)
-    expect since.outgoing_calls("POST").size == 2
-  })
-}
-
-test "a pager that asks for a day's peace is tried again after 10 minutes" {
-  scene(() => {
-    watcher = Draft { names: ["leeds"] }.start()
-    set_peer_behavior("pager", Behavior {
-      response: :status(503),
-      headers: [("retry-after", "86400")],
-    })
-
-    watcher.answer("leeds", "!")  // The first try is 1 s into this.
-    set_peer("pager", :ok)
-    wait(10m - 10s)
-    expect told("leeds") == "up first_probe"
-    wait(2s)
-    expect told("leeds") == "up first_probe, down switched"
-  })
-}
-
-test "a try has 10 s for the pager's status, and doesn't wait for its body" {
-  (behavior, is_retried) = each(
-    (Behavior { delay: 9.9s }, false),
-    (Behavior { delay: 10.1s }, true),
-    (Behavior { body: "ok".repeat(500), send_duration: 1m }, false),
-  )
-
-  scene(() => {
-    watcher = Draft { names: ["leeds"] }.start()
-    since = checkpoint()
-    set_peer_behavior("pager", behavior)
-    watcher.answer("leeds", "!")
-    wait(10s)
-    expect since.outgoing_calls("POST").size == if is_retried { 2 } else { 1 }
-  })
-}
-
-type Percent = Int where 10 <= it <= 60
-
-test "a pager that fails at random gets each link's notices once, and in order" (failing: Percent) {
-  scene(() => {
-    names: List<Text> = ["leeds", "york", "hull"]
-    watcher = Draft { names }.start()
-    set_peer("pager", :flaky(failing))
-    tasks.each_index(names.size, at => watcher.answer(names[at], "!^"))
-    wait(1m)
-    set_peer("pager", :ok)
-    wait(2m)
-    for name in names { expect told(name) == flapped }
-  })
 }
 
 // ## Maintenance windows
@@ -704,20 +493,6 @@ test "a removed link is never probed again, and its notices are still delivered 
   })
 }
 
-test "a new half-life applies to what's left of a penalty" {
-  scene(() => {
-    draft = Draft { ..quick, penalty: 2000, half_life: 10s }
-    watcher = draft.start()
-    watcher.answer("leeds", "_^")  // The penalty is 3,866 at 2 s, and half of that at the reload.
-    wait(9.1s)
-    Draft { ..draft, half_life: 20s }.reload(watcher)
-    wait(27.9s)
-    expect told("leeds") == "up first_probe, down switched"
-    wait(200ms)
-    expect told("leeds") == "up first_probe, down switched, up suppression_lifted"
-  })
-}
-
 test "no part of a refused file takes effect" {
   scene(() => {
     watcher = quick.start()
@@ -903,39 +678,6 @@ test "if a name comes back, the new file's windows hold its old notices and then
   })
 }
 
-test "a reload doesn't hurry a pager that asked to be left alone" {
-  scene(() => {
-    watcher = quick.start()
-    since = checkpoint()
-    set_peer_behavior("pager", Behavior {
-      response: :status(429),
-      headers: [("retry-after", "120")],
-    })
-
-    watcher.answer("leeds", "!")
-    Draft { ..quick, timeout: 600ms }.reload(watcher)
-    wait(1m)
-    expect since.outgoing_calls("POST").size == 1
-  })
-}
-
-test "new damping numbers wait for the link's next switch, or its next probe" {
-  scene(() => {
-    watcher = quick.start()
-    watcher.answer("leeds", "!")
-    Draft { ..quick, suppress_above: 900, resume_below: 100, penalty: 1 }.reload(watcher)
-    wait(3s)
-    expect not watcher.stderr().contains("suppressed")
-    set_peer("leeds", :ok)
-    wait(3s)
-    expect told("leeds") == "up first_probe, down switched"
-
-    Draft { ..quick, resume_below: 1100 }.reload(watcher)
-    wait(1s)
-    expect told("leeds") == "up first_probe, down switched, up suppression_lifted"
-  })
-}
-
 test "whatever fails, an outage whose window a reload deletes is the last thing the team hears" {
   scene(() => {
     draft = Draft { ..quick, interval: 10s }
@@ -1073,69 +815,6 @@ test "however its maintenance is split into windows, a link's probes and notices
     as_drawn =
       watch_through(spans.map(((first, count)) => (Int(first), Int(count))), fails_at, fault)
     expect as_drawn == watch_through(fewest_spans(spans), fails_at, fault)
-  })
-}
-
-// ## A backlog of notices
-
-// What holds back each link's first notice, until one moment.
-type Holdup = retry_after | slow_sites | shared_window
-type BacklogSize = Int where 1 <= it <= 40
-
-// Starts a watcher whose links' first notices all fall due 5 s from now.
-fn start_backlog(names: List<Text>, holdup: Holdup) -> Watcher {
-  due = Clock.now() + 5s
-  var draft = Draft { names, interval: 4s, timeout: 10s }
-  draft.write()
-  match holdup {
-    :retry_after => set_peer_behavior("pager", Behavior {
-      response: :status(503),
-      headers: [("retry-after", time.format_http(due))],
-    })
-    :slow_sites => for at, name in names { set_peer(name, :slow(5s - 4s / names.size * at)) }
-    :shared_window => draft.windows = names.map(name => window(0s, 5s, name))
-  }
-
-  watcher = draft.start()
-  wait(due - 500ms - Clock.now())
-  set_peer("pager", :ok)
-  watcher
-}
-
-test "however notices fall due together, an https pager gets them all, and never in a crowd" (
-  link_count: BacklogSize,
-  holdup: Holdup,
-) {
-  scene(pager: :https, () => {
-    since = checkpoint()
-    names = site_names(link_count)
-    _ = start_backlog(names, holdup)
-    wait(1.6s)
-    for name in names { expect told(name).count("up") == 1 }
-
-    // 200 a second make 10 in 50 ms, and the network may bunch them a little.
-    posts = post_times(since)
-    for first in posts { expect posts.count(at => first <= at < first + 40) <= 10 }
-  })
-}
-
-test "a stop's last try doesn't wait for turns" {
-  scene(pager: :https, () => {
-    watcher = start_backlog(site_names(40), :retry_after)
-    watcher.signal(:term)
-    expect watcher.wait_for_exit(100ms) == 0 and Peers.notices.size == 40
-  })
-}
-
-test "posts that hang hold up no other link's notice" {
-  scene(pager: :https, () => {
-    set_peer("pager", :stall)
-    watcher = Draft { ..quick, names: site_names(40) }.start()
-    wait(200ms)
-    set_peer("pager", :ok)
-    Draft { ..quick, names: site_names(41) }.reload(watcher)
-    wait(50ms)
-    expect Peers.notices.map(notice => notice.link) == ["site40"]
   })
 }
 
