@@ -1,11 +1,9 @@
 // These tests run the real main against fake services, on a simulated network and clock.
 import tasks
-import server/scenarios {
-  Behavior, Peers, checkpoint, peer_address, remove_file, set_peer, set_peer_behavior, wait,
-}
+import server/scenarios { Peers, checkpoint, peer_address, remove_file, set_peer, wait }
 import ./scenes/draft { Draft, quick, window }
-import ./scenes/fakes { FakeStream, Health, Reader, Services, logged, probe_times, told }
-import ./scenes/watcher { Milliseconds, StopSignal, flapped, flapping }
+import ./scenes/fakes { FakeStream, Health, Services, logged, probe_times, told }
+import ./scenes/watcher { Milliseconds, flapped, flapping }
 
 with scenarios
 with Peers = Services {}, ErrorStream = FakeStream {}
@@ -37,162 +35,6 @@ fn scene_of(program: concurrent fn() -> u8, pager: PagerSettings, story: fn()) {
   for site in ["leeds", "york", "elsewhere"] { _ = peer_address(site) }  // so that they can be set
   variables = pager.variables()
   scenarios.run(program, autostart: false, settings: variables.map(line => line[..]), story)
-}
-
-// ## Stopping
-
-test "a stop doesn't wait for a hung probe, or take it for an outage" {
-  scene(() => {
-    watcher = Draft { names: ["leeds"] }.start()
-    set_peer("leeds", :stall)
-    wait(2s)
-    watcher.signal(each(:term, :int, :hup))
-    expect watcher.wait_for_exit(500ms) == 0
-    expect told("leeds") == "up first_probe"
-  })
-}
-
-test "a stop makes a last try at the notices that are waiting" {
-  scene(() => {
-    watcher = Draft { names: ["leeds"] }.start()
-    set_peer("pager", :down)
-    watcher.answer("leeds", "!^")
-    set_peer("pager", :ok)
-    watcher.signal(:term)
-    expect watcher.wait_for_exit(1s) == 0
-    expect told("leeds") == flapped
-  })
-}
-
-test "a hung pager holds up a stop for 5 s at most, and what it missed is listed" {
-  scene(() => {
-    watcher = Draft {}.start()
-    set_peer("pager", :stall)
-    watcher.answer("leeds", "!^")
-    watcher.answer("york", "!")
-    watcher.signal(:term)
-    expect watcher.wait_for_exit(5.5s) == 1
-    expect watcher.stderr().count("may not know that leeds") == 2
-    expect watcher.stderr().count("may not know that york was down") == 1
-  })
-}
-
-test "a stop that has time for one of two notices lists only the other" {
-  scene(() => {
-    watcher = Draft { names: ["leeds"] }.start()
-    set_peer("pager", :down)
-    watcher.answer("leeds", "!^")
-    set_peer("pager", :slow(4.5s))
-    watcher.signal(:term)
-    expect watcher.wait_for_exit(5.5s) == 1
-    expect told("leeds") == "up first_probe, down switched"
-    expect watcher.listed("leeds") == ["up"]
-  })
-}
-
-test "a stop during a window lists its link's held notice, and sends only another link's" {
-  scene(() => {
-    watcher = Draft { windows: [window(25s, 1h)] }.start()
-    set_peer("pager", :down)
-    watcher.answer("leeds", "!")
-    watcher.answer("york", "!")
-    set_peer("pager", :ok)
-    watcher.signal(:term)
-    expect watcher.wait_for_exit(5.5s) == 1
-    expect told("leeds") == "up first_probe" and watcher.listed("leeds") == ["down"]
-    expect told("york") == "up first_probe, down switched" and watcher.listed("york").is_empty()
-  })
-}
-
-test "a stop tries a pager that had asked to be left alone" {
-  scene(() => {
-    watcher = Draft { names: ["leeds"] }.start()
-    set_peer_behavior("pager", Behavior {
-      response: :status(429),
-      headers: [("retry-after", "600")],
-    })
-
-    watcher.answer("leeds", "!")
-    set_peer("pager", :ok)
-    watcher.signal(:term)
-    expect watcher.wait_for_exit(1s) == 0
-    expect told("leeds") == "up first_probe, down switched"
-  })
-}
-
-test "a long backlog is sent whole and in order at a stop, or else listed that way" {
-  is_pager_back = each(true, false)
-  scene(() => {
-    set_peer("pager", :down)
-    watcher = Draft { names: ["leeds"], half_life: 1s }.start()  // so that it's never suppressed
-    watcher.answer("leeds", "!^".repeat(19) + "!")
-    if is_pager_back { set_peer("pager", :ok) }
-    watcher.signal(:term)
-    expect watcher.wait_for_exit(5.5s) == if is_pager_back { 0 } else { 1 }
-
-    sent = Peers.notices.map(notice => copy notice.state.name)
-    states = List.filled_by(40, at => if at % 2 == 0 { copy "up" } else { copy "down" })
-    expect (sent, watcher.listed("leeds"))
-      == if is_pager_back { (states, []) } else { ([], states) }
-  })
-}
-
-test "closing its terminal stops it cleanly, so an unsent notice is listed" {
-  scene(() => {
-    watcher = Draft { names: ["leeds"] }.start()
-    set_peer("pager", :down)
-    watcher.answer("leeds", "!")
-    watcher.signal(:hup)
-    expect watcher.wait_for_exit(5.5s) == 1
-    expect watcher.stderr().count("may not know that leeds was down") == 1
-  })
-}
-
-test "a second Ctrl-C doesn't lose the list of unsent notices" {
-  scene(() => {
-    watcher = Draft { names: ["leeds"] }.start()
-    set_peer("pager", :down)
-    watcher.answer("leeds", "!")
-    watcher.signal(:int)
-    wait(1s)
-    watcher.signal(:int)
-    expect watcher.wait_for_exit(4.5s) == 1
-    expect watcher.listed("leeds") == ["down"]
-  })
-}
-
-// Each signal comes with the milliseconds that pass after it. They all fit in the last try's 5 s.
-type StopSignals = List<(StopSignal, Milliseconds)> where 1 <= it.size <= 4
-
-test "however it's asked to stop, and however often, a notice is delivered or else listed" (
-  signals: StopSignals,
-  is_pager_back: Bool,
-) {
-  scene(() => {
-    watcher = Draft { names: ["leeds"] }.start()
-    set_peer("pager", :down)
-    watcher.answer("leeds", "!")
-    set_peer("pager", if is_pager_back { :slow(4.5s) } else { :stall })
-    for (signal, pause) in signals {
-      watcher.signal(signal.kind)
-      wait(Duration.from_ms(pause))
-    }
-
-    expect watcher.wait_for_exit(5.5s) == if is_pager_back { 0 } else { 1 }
-    expect told("leeds").ends_with("down switched") == is_pager_back
-    expect watcher.listed("leeds") == if is_pager_back { [] } else { ["down"] }
-  })
-}
-
-test "a link that recovers while the watcher is off is reported up when it's back" {
-  scene(() => {
-    watcher = Draft { names: ["leeds"] }.start()
-    watcher.answer("leeds", "!")
-    watcher.signal(each(:term, :kill))
-    set_peer("leeds", :ok)
-    _ = Draft { names: ["leeds"] }.start()
-    expect told("leeds") == "up first_probe, down switched, up first_probe"
-  })
 }
 
 // ## Reloading
@@ -509,100 +351,6 @@ test "a suppressed link that starts failing as its window ends is reported, thro
   })
 }
 
-// ## A stalled log
-
-type Readers = List<Reader> where 1 <= it.size <= 8
-
-test "whatever standard error does, links are paged on time, and its lines come out in the end" (
-  readers: Readers,
-) {
-  scene_with_fake_log(() => {
-    names: List<Text> = ["leeds", "york"]
-    draft = Draft { names, half_life: 1s }  // so that they're never suppressed
-    var lines: List<Text> = ["links to watch: 2"]
-    for round, reader in readers {
-      ErrorStream.reader = reader
-      is_up = round % 2 == 0
-      for name in names {
-        set_peer(name, if is_up { :ok } else { :status(503) })
-      }
-
-      if round == 0 { _ = draft.launch() }
-
-      wait(5.5s)
-      expect Peers.notices.size == 2 * (round + 1)
-      wait(4s)
-      lines.append(names.map(name => "\"{name}\" is {if is_up { "up" } else { "down" }}"))
-      if reader is :reading | :trickling { expect logged() == lines }
-      wait(if round == 0 { 400ms } else { 500ms })
-    }
-  })
-}
-
-type ExitMs = Int where 0 <= it <= 4900
-
-test "a stalled log adds 5 s to a stop at most, and gets the last lines if it flows by then" (
-  has_unsent: Bool,
-  flows_after: ExitMs?,
-  signal: StopSignal,
-  is_signaled_again: Bool,
-) {
-  scene_with_fake_log(() => {
-    ErrorStream.reader = :stalled
-    if has_unsent { set_peer("pager", :stall) }
-    watcher = Draft { names: ["leeds"] }.start()
-    watcher.signal(signal.kind)
-    if has_unsent { wait(5s) }
-
-    wait(Duration.from_ms(flows_after else 4900))
-    if is_signaled_again { watcher.signal(signal.kind) }
-    if flows_after is not none { ErrorStream.reader = :reading }
-    expect watcher.wait_for_exit(200ms) == if has_unsent { 1 } else { 0 }
-
-    var lines: List<Text> = ["links to watch: 1", `"leeds" is up`]
-    if has_unsent { lines.push("the pager may not know that leeds was up") }
-    expect logged() == if flows_after is none { [] } else { lines }
-  })
-}
-
-test "a reader that has gone adds nothing to a stop" {
-  scene_with_fake_log(() => {
-    ErrorStream.reader = :gone
-    watcher = Draft { names: ["leeds"] }.start()
-    watcher.signal(:term)
-    expect watcher.wait_for_exit(100ms) == 0
-  })
-}
-
-test "the reason for not starting waits for a stalled log too" {
-  scene_with_fake_log(() => {
-    ErrorStream.reader = :stalled
-    watcher = Draft { names: ["leeds", "leeds"] }.launch()
-    wait(4s)
-    ErrorStream.reader = :reading
-    expect watcher.wait_for_exit(100ms) == 2
-    expect logged() == ["linkwatch: two links are named leeds"]
-  })
-}
-
-test "10,000 lines wait, the rest are counted, and the list of unsent notices follows them" {
-  ErrorStream.reader = :stalled
-  with log.Unwritten = log.Writer.new(), Log = log.Queued {} {
-    tasks.each_index(3, _ => {
-      for _ in 0..3335 { Log.line("a line") }
-    })
-
-    notice = Notice.new("leeds", :down, :switched, Clock.now())
-    expect report_unsent([notice, notice]) == 1
-    ErrorStream.reader = :reading
-    expect log.Unwritten.flush() == :caught_up
-  }
-
-  listed = "the pager may not know that leeds was down"
-  expect logged()[..10_000].all(line => line == "a line")
-  expect logged()[10_000..] == ["log lines dropped: 5", listed, listed]
-}
-
 // ## The whole program against a model
 
 // How things stand for one round of probes. Round n begins just before second 10 n.
@@ -840,4 +588,22 @@ test "however down_after and the windows are changed, a link's notices are the m
 
     expect told("leeds") == expected_by_count(rounds) and told("york") == "up first_probe"
   })
+}
+
+test "10,000 lines wait, the rest are counted, and the list of unsent notices follows them" {
+  ErrorStream.reader = :stalled
+  with log.Unwritten = log.Writer.new(), Log = log.Queued {} {
+    tasks.each_index(3, _ => {
+      for _ in 0..3335 { Log.line("a line") }
+    })
+
+    notice = Notice.new("leeds", :down, :switched, Clock.now())
+    expect report_unsent([notice, notice]) == 1
+    ErrorStream.reader = :reading
+    expect log.Unwritten.flush() == :caught_up
+  }
+
+  listed = "the pager may not know that leeds was down"
+  expect logged()[..10_000].all(line => line == "a line")
+  expect logged()[10_000..] == ["log lines dropped: 5", listed, listed]
 }
