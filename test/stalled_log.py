@@ -1,78 +1,22 @@
 #!/usr/bin/env python3
 # Runs the built watcher with a standard error that takes nothing, for a while or for good.
 import asyncio
-import collections
 import contextlib
 import ctypes
-import json
 import os
 import pty
-import re
-import resource
-import signal
 import socket
-import tempfile
 import termios
-import time
+
+from rig import Scene, allow_many_open_files, fill, full_pipe, until
 
 
-class Scene:
-    """The sites, the pager and one watcher."""
-
-    def __init__(self):
-        self.is_up = lambda name, probe_count: True
-        self.pager_hangs = False
-        self.probes = collections.defaultdict(list)
-        self.told = collections.defaultdict(list)
-
-    async def serve(self, reader, writer):
-        with contextlib.suppress(asyncio.IncompleteReadError, ConnectionError), contextlib.closing(writer):
-            head = (await reader.readuntil(b"\r\n\r\n")).decode()
-            name, status = head.split()[1][1:], 200
-            if name != "notices":
-                self.probes[name].append(time.monotonic())
-                status = 200 if self.is_up(name, len(self.probes[name])) else 503
-            elif self.pager_hangs:
-                return await reader.read()
-            else:
-                notice = json.loads(await reader.readexactly(int(re.search(r"(?i)content-length: (\d+)", head)[1])))
-                self.told[notice["link"]].append(notice["state"])
-            writer.write(f"HTTP/1.1 {status} X\r\ncontent-length: 0\r\nconnection: close\r\n\r\n".encode())
-
-    @contextlib.asynccontextmanager
-    async def watching(self, names, stderr, interval="1s", **options):
-        server = await asyncio.start_server(self.serve, "127.0.0.1", 0, backlog=4096)
-        base = f"http://127.0.0.1:{server.sockets[0].getsockname()[1]}"
-        with tempfile.NamedTemporaryFile("w", dir=".") as config, contextlib.closing(server):
-            json.dump({
-                "probe": {"interval": interval, "timeout": "30s"},
-                "damping": {"penalty": 1000, "half_life": "15m", "suppress_above": 2500, "resume_below": 750},
-                "links": [{"name": name, "url": f"{base}/{name}"} for name in names],
-            }, config)
-            config.flush()
-            settings = {"PAGER_URL": base, "PAGER_TOKEN": "placeholder-token"}
-            self.watcher = await asyncio.create_subprocess_exec(
-                os.environ["PROGRAM"], config.name, env={**os.environ, **settings}, stderr=stderr, **options)
-            try:
-                yield
-            finally:
-                if self.watcher.returncode is None:
-                    self.watcher.kill()
-                await self.watcher.wait()
-
-    async def stop(self, within):
-        self.watcher.send_signal(signal.SIGTERM)
-        return await asyncio.wait_for(self.watcher.wait(), within)
+async def start(scene, names, stderr, interval="1s", **options):
+    scene.save(names, interval, "30s")
+    await scene.start(stderr, **options)
 
 
-async def until(what, seconds, test):
-    deadline = time.monotonic() + seconds
-    while not test():
-        assert time.monotonic() < deadline, f"waited {seconds} s for {what}"
-        await asyncio.sleep(0.02)
-
-
-# Starts reading, and returns a function that gives the lines so far.
+# Starts reading, and returns a function that gives the lines so far, without the empty ones of `fill`.
 def read_lines(descriptor):
     seen = bytearray()
 
@@ -87,31 +31,17 @@ def read_lines(descriptor):
     return read
 
 
-# Fills a stream with empty lines, which read_lines leaves out.
-def fill(descriptor):
-    os.set_blocking(descriptor, False)
-    with contextlib.suppress(BlockingIOError):
-        while True:
-            os.write(descriptor, b"\n" * 4096)
-    os.set_blocking(descriptor, True)
-    return descriptor
-
-
-def full_pipe():
-    reader, writer = os.pipe()
-    return reader, fill(writer)
-
-
 async def a_paused_terminal_holds_up_no_page():
-    scene, (keyboard, terminal) = Scene(), pty.openpty()
+    keyboard, terminal = pty.openpty()
     lines = read_lines(keyboard)
-    async with scene.watching(["leeds", "york"], terminal):
+    async with Scene() as scene:
+        await start(scene, ["leeds", "york"], terminal)
         await until("the first lines", 20, lambda: len(lines()) == 3)
         os.write(keyboard, b"\x13")  # Ctrl-S
         await asyncio.sleep(1)
         for down in ["leeds"], ["leeds", "york"]:
-            scene.is_up = lambda name, _: name not in down
-            await until(f"{down[-1]}'s page", 3, lambda: scene.told[down[-1]] == ["up", "down"])
+            scene.is_up = lambda name: name not in down
+            await until(f"{down[-1]}'s page", 3, lambda: scene.told(down[-1]) == ["up first_probe", "down switched"])
 
         assert len(lines()) == 3, lines()
         os.write(keyboard, b"\x11")  # Ctrl-Q
@@ -121,22 +51,24 @@ async def a_paused_terminal_holds_up_no_page():
 
 
 async def a_pipe_that_is_never_read_holds_up_no_link():
-    scene, (_, pipe) = Scene(), full_pipe()
+    _, pipe = full_pipe()
     names = [f"site{i}" for i in range(1500)]
-    async with scene.watching(names, pipe):
+    async with Scene() as scene:
+        await start(scene, names, pipe)
         await until("five probes of each link", 20, lambda: all(len(scene.probes[name]) >= 5 for name in names))
         assert await scene.stop(within=6.5) == 0
 
-    assert scene.told == {name: ["up"] for name in names}
-    longest = max(after - before for times in scene.probes.values() for before, after in zip(times, times[1:]))
+    assert {name: scene.told(name) for name in scene.notices} == {name: ["up first_probe"] for name in names}
+    longest = max(scene.gaps(names))
     assert longest < 3, longest
 
 
 # Each link logs 60 states, and that it's flapping.
 async def flap_and_stop(stderr, after_flapping):
-    scene, names = Scene(), [f"site{i}" for i in range(200)]
-    scene.is_up = lambda _, probe_count: probe_count % 2 == 0 or probe_count > 60
-    async with scene.watching(names, stderr, interval="100ms"):
+    names = [f"site{i}" for i in range(200)]
+    async with Scene() as scene:
+        scene.is_up = lambda name: len(scene.probes[name]) % 2 == 0 or len(scene.probes[name]) > 60
+        await start(scene, names, stderr, interval="100ms")
         await until("the switches", 40, lambda: all(len(scene.probes[name]) > 60 for name in names))
         lines = after_flapping()
         assert await scene.stop(within=3) == 0
@@ -159,9 +91,10 @@ async def the_lines_that_are_dropped_are_counted():
 
 
 async def a_stop_with_a_hung_pager_finishes(is_read_late):
-    scene, (reader, pipe) = Scene(), full_pipe()
-    scene.is_up, scene.pager_hangs = lambda *_: False, True
-    async with scene.watching(["leeds"], pipe):
+    reader, pipe = full_pipe()
+    async with Scene() as scene:
+        scene.is_up, scene.pager_status = lambda _: False, lambda _: None
+        await start(scene, ["leeds"], pipe)
         await until("two probes", 20, lambda: len(scene.probes["leeds"]) >= 2)
         stopping = asyncio.create_task(scene.stop(within=11.5))
         if is_read_late:
@@ -233,12 +166,13 @@ def full_disk():
 
 # The long names make enough log to fill a terminal.
 async def pages_and_stops_go_on(stream, flows_again):
-    scene, (stderr, resume) = Scene(), stream()
+    stderr, resume = stream()
     names = [f"{i}{'x' * 900}" for i in range(30)]
-    async with scene.watching(names, stderr, preexec_fn=obey_file_modes):
-        for states in ["up"], ["up", "down"]:
-            scene.is_up = lambda *_: states[-1] == "up"
-            await until(f"{states} with a {stream.__name__}", 10, lambda: scene.told == dict.fromkeys(names, states))
+    async with Scene() as scene:
+        await start(scene, names, stderr, prepare=obey_file_modes)
+        for told in ["up first_probe"], ["up first_probe", "down switched"]:
+            scene.is_up = lambda _: told[-1].startswith("up")
+            await until(f"{told} with a {stream.__name__}", 10, lambda: all(scene.told(name) == told for name in names))
 
         lines = resume() if flows_again else None
         assert await scene.stop(within=6.5 if resume and not flows_again else 3) == 0, stream.__name__
@@ -253,12 +187,9 @@ async def pages_and_stops_go_on(stream, flows_again):
 
 async def a_failure_to_start_still_exits_with_2(stream):
     stderr, _resume = stream()
-    watcher = await asyncio.create_subprocess_exec(os.environ["PROGRAM"], "missing.json", stderr=stderr)
-    try:
-        assert await asyncio.wait_for(watcher.wait(), 8) == 2, stream.__name__
-    finally:
-        if watcher.returncode is None:
-            watcher.kill()
+    async with Scene() as scene:
+        await scene.start(stderr)  # with no file
+        assert await asyncio.wait_for(scene.watcher.wait(), 8) == 2, stream.__name__
 
 
 async def main():
@@ -279,6 +210,5 @@ async def main():
     await the_lines_that_are_dropped_are_counted()
 
 
-_, most_files = resource.getrlimit(resource.RLIMIT_NOFILE)
-resource.setrlimit(resource.RLIMIT_NOFILE, (most_files, most_files))
+allow_many_open_files()
 asyncio.run(main())
