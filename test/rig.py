@@ -127,6 +127,13 @@ class Scene:
         self.watcher = await self.cleanups.enter_async_context(
             running_watcher(self.config, self.pager_url, stderr, **options))
 
+    # Starts a watcher that has to refuse to run, and returns what it logged.
+    async def refusal(self, **options):
+        await self.start(asyncio.subprocess.PIPE, **options)
+        _, complaint = await asyncio.wait_for(self.watcher.communicate(), 20)
+        assert self.watcher.returncode == 2, complaint
+        return complaint.decode()
+
     # Returns the watcher's exit code.
     async def stop(self, within):
         self.watcher.terminate()
