@@ -11,14 +11,14 @@ import json
 import math
 import multiprocessing
 import os
-import resource
 import socket
 import sys
 import tempfile
 import time
 
 sys.path.insert(0, f"{os.path.dirname(os.path.abspath(__file__))}/../test")
-from tls_support import read_request, response, server_context, start_watcher
+from rig import allow_many_open_files, read_request, response, running_watcher, window, write_config
+from tls_support import make_certificate
 
 # The notices are held up until second `due`, by `cause`.
 Case = collections.namedtuple("Case", "links interval timeout cause due")
@@ -33,7 +33,7 @@ CASES = {
 def serve(listener, context, case, due, record, is_pager):
     async def answer(reader, writer):
         with contextlib.suppress(asyncio.IncompleteReadError, OSError), contextlib.closing(writer):
-            notice = await read_request(reader)
+            notice = (await read_request(reader)).notice
             if not notice:
                 return writer.write(response(200))
             is_taken = time.time() >= due
@@ -54,8 +54,14 @@ def serve(listener, context, case, due, record, is_pager):
     asyncio.run(run())
 
 
+async def watch_until(end, folder, pager_url, certificate):
+    with open(f"{folder}/log", "w") as log:
+        async with running_watcher(f"{folder}/links.json", pager_url, log, trusts=certificate):
+            await asyncio.sleep(end - time.time())
+
+
 def run_case(name, case, folder):
-    context = server_context(folder)
+    certificate, context = make_certificate(folder)
     start = math.ceil(time.time()) + 1
     due = start + case.due
     sites, pager = (socket.create_server(("127.0.0.1", 0), backlog=4096) for _ in range(2))
@@ -70,15 +76,12 @@ def run_case(name, case, folder):
             server.start()
 
     urls = {f"site{i}": f"https://127.0.0.1:{sites.getsockname()[1]}/site{i}" for i in range(case.links)}
-    probe = {"interval": f"{case.interval}s", "timeout": f"{case.timeout}s"}
-    windows = [(start + case.interval + 5, due)] if case.cause == "window" else []
-    time.sleep(start - time.time())
-    watcher = start_watcher(folder, name, f"https://127.0.0.1:{pager.getsockname()[1]}", probe, urls, windows)
+    windows = [window(start + case.interval + 5, due)] if case.cause == "window" else []
+    write_config(f"{folder}/links.json", urls, f"{case.interval}s", f"{case.timeout}s", windows)
+    time.sleep(max(start - time.time(), 0))
     try:
-        time.sleep(due + 60 - time.time())
+        asyncio.run(watch_until(due + 60, folder, f"https://127.0.0.1:{pager.getsockname()[1]}", certificate))
     finally:
-        watcher.kill()
-        watcher.wait()
         for server in servers:
             server.kill()
 
@@ -97,8 +100,7 @@ def run_case(name, case, folder):
     assert case.cause != "retry_after" or max(tries.values()) == 1, "a notice was tried again too soon"
 
 
-_, most_files = resource.getrlimit(resource.RLIMIT_NOFILE)
-resource.setrlimit(resource.RLIMIT_NOFILE, (most_files, most_files))
+allow_many_open_files()
 for name in sys.argv[1:] or CASES:
     with tempfile.TemporaryDirectory() as folder:
         run_case(name, CASES[name], folder)

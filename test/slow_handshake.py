@@ -2,53 +2,42 @@
 # Runs the built watcher against https sites that accept a connection at once, and begin their TLS
 # handshake late. A simulated site can't do that.
 import asyncio
-import contextlib
 import socket
+import subprocess
 import time
 
-from tls_support import read_request, response, server_context, start_watcher
+from rig import Scene, until
+from tls_support import make_certificate
 
 NEVER = 60
-context = server_context(".")
+certificate, context = make_certificate(".")
 
 
+# Returns the link's first notice, and how long after the probe connected it came.
 async def first_notice(timeout, delay):
-    notices = asyncio.Queue()
-
-    async def answer(reader, writer):
-        with contextlib.closing(writer):
-            if notice := await read_request(reader):
-                notices.put_nowait((notice["state"], notice["reason"], time.monotonic()))
-            writer.write(response(200))
-
-    pager = await asyncio.start_server(answer, "127.0.0.1", 0)
     site = socket.create_server(("127.0.0.1", 0))
     site.setblocking(False)
-    watcher = start_watcher(
-        ".", f"{timeout}-{delay}", f"http://127.0.0.1:{pager.sockets[0].getsockname()[1]}",
-        {"interval": "60s", "timeout": f"{timeout}s"}, {"leeds": f"https://127.0.0.1:{site.getsockname()[1]}/"})
-    try:
+    async with Scene() as scene:
+        scene.save([], "60s", f"{timeout}s", others={"leeds": f"https://127.0.0.1:{site.getsockname()[1]}/leeds"})
+        await scene.start(subprocess.DEVNULL, trusts=certificate)
         loop = asyncio.get_running_loop()
         connection, _ = await asyncio.wait_for(loop.sock_accept(site), 20)
         connected = time.monotonic()
 
         async def begin_late():
             await asyncio.sleep(delay)
-            protocol = asyncio.StreamReaderProtocol(asyncio.StreamReader(), answer)
+            protocol = asyncio.StreamReaderProtocol(asyncio.StreamReader(), scene.serve)
             await loop.connect_accepted_socket(lambda: protocol, connection, ssl=context)
 
         handshake = asyncio.create_task(begin_late())
-        state, reason, heard = await asyncio.wait_for(notices.get(), 35)
+        await until("a notice", 35, lambda: scene.told("leeds"))
         handshake.cancel()
-        return state, reason, heard - connected
-    finally:
-        watcher.kill()
-        watcher.wait()
+        return scene.told("leeds")[0], time.monotonic() - connected
 
 
 async def expect(timeout, delay, state, after):
-    found = await first_notice(timeout, delay)
-    assert found[:2] == (state, "first_probe") and abs(found[2] - after) < 1.5, (timeout, delay, found)
+    told, took = await first_notice(timeout, delay)
+    assert told == f"{state} first_probe" and abs(took - after) < 1.5, (timeout, delay, told, took)
 
 
 async def main():
