@@ -2,7 +2,7 @@
 // a server.
 import json { Json }
 import ./damping { Damper, Policy }
-import ./maintenance { Calendar, Window }
+import ./maintenance { Calendar, Window, has_end_between, is_covered }
 
 pub type State = up | down
 pub State is Json
@@ -72,20 +72,10 @@ pub fn Link.reload(
 
 pub fn Link.start_probe(edit self, now: Moment) { @calendar.start_probe(now) }
 
-// Says whether the probe was under way at any moment of a window, which may be an earlier file's.
-spec fn is_in_window(link: Link, probe: Probe) -> Bool {
-  link.calendar.latest is :during
-    or link.calendar.owed_end is not none
-    or any window in link.calendar.windows {
-      window.start <= probe.finished < window.end
-        or link.calendar.since < window.end <= probe.finished
-    }
-}
-
 // Takes in the probe that was last started. If the team has to be told the link's state, this
 // returns why.
 pub fn Link.observe(edit self, probe: Probe, policy: Policy, down_after: DownAfter) -> Reason? {
-  spec in_window = is_in_window(old self, probe)
+  spec in_window = (old @calendar).meets_window(probe.finished)
   spec after_window = not in_window and old @calendar.latest is :ended
   spec decides = probe.state is :up or old @state == :down or old @failures + 1 >= down_after
   spec fails_since_window =
@@ -140,10 +130,11 @@ pub fn Link.observe(edit self, probe: Probe, policy: Policy, down_after: DownAft
   // The next probe is judged against this one.
   claim @calendar.latest == if in_window { :during } else { :clear }
   claim @calendar.windows == old @calendar.windows
-  claim if maintenance.covers(@calendar.windows, probe.finished) {
-    @calendar.since == probe.finished and @calendar.owed_end is none
+  claim if is_covered(@calendar.windows, probe.finished) {
+    @calendar.settled_to == probe.finished and @calendar.owed_end is none
   } else {
-    @calendar.since == old @calendar.since and @calendar.owed_end == old @calendar.owed_end
+    @calendar.settled_to == old @calendar.settled_to
+      and @calendar.owed_end == old @calendar.owed_end
   }
 
   phase = @calendar.finish_probe(probe.finished)
@@ -199,7 +190,8 @@ pub proof fn no_window_hides_an_outage(
   policy: Policy,
   down_after: DownAfter,
 ) {
-  require is_in_window(link, inside), is_clear_outage(link.calendar.windows, later)
+  require link.calendar.meets_window(inside.finished)
+  require is_clear_outage(link.calendar.windows, later)
 
   spec watched = after_probe(link, inside, policy, down_after)
   claim if is_enough(watched, later, down_after) { is_reported(watched, later, policy, down_after) }
@@ -209,11 +201,10 @@ pub proof fn no_window_hides_an_outage(
 
 spec fn is_clear_outage(windows: [Window], attempts: [Attempt]) -> Bool {
   every attempt in attempts {
-    attempt.probe.state is :down and not any window in windows {
-      window.start <= attempt.started < window.end
-        or window.start <= attempt.probe.finished < window.end
-        or attempt.started < window.end <= attempt.probe.finished
-    }
+    attempt.probe.state is :down
+      and not is_covered(windows, attempt.started)
+      and not is_covered(windows, attempt.probe.finished)
+      and not has_end_between(windows, attempt.started, attempt.probe.finished)
   }
 }
 
@@ -276,7 +267,7 @@ pub proof fn no_reload_hides_an_outage(
   under_way: Probe?,
   later: [Attempt],
 ) {
-  require maintenance.covers(link.calendar.windows, now) and not maintenance.covers(windows, now)
+  require is_covered(link.calendar.windows, now) and not is_covered(windows, now)
   require is_clear_outage(windows, later)
 
   spec reloaded = after_reload(link, windows, before, after, now, tick)

@@ -7,8 +7,17 @@ pub data Window { start: Moment, end: Moment } where start < end
 // How a probe stands to its link's windows. `ended` is for the first probe after one.
 pub type Phase = clear | during | ended
 
-pub fn covers(windows: [Window], moment: Moment) -> Bool {
-  claim result == any window in windows { window.start <= moment < window.end }
+pub spec fn is_covered(windows: [Window], moment: Moment) -> Bool {
+  any window in windows { window.start <= moment < window.end }
+}
+
+// Says whether a window ends later than `after`, and no later than `until`.
+pub spec fn has_end_between(windows: [Window], after: Moment, until: Moment) -> Bool {
+  any window in windows { after < window.end <= until }
+}
+
+fn covers(windows: [Window], moment: Moment) -> Bool {
+  claim result == is_covered(windows, moment)
 
   windows.any(window => window.start <= moment < window.end)
 }
@@ -18,10 +27,6 @@ pub spec fn are_apart(windows: [Window]) -> Bool {
   every later in 0..windows.size {
     every earlier in 0..later { windows[earlier].end < windows[later].start }
   }
-}
-
-pub spec fn is_covered(windows: [Window], moment: Moment) -> Bool {
-  any window in windows { window.start <= moment < window.end }
 }
 
 // Joins the windows that touch or overlap, so that each stretch of maintenance has one end.
@@ -62,7 +67,7 @@ pub proof fn has_one_form(a: [Window], b: [Window]) {
 pub fn time_clear(windows: [Window], moment: Moment, most: Duration) -> Duration {
   require most > 0s
   claim 0s <= result <= most
-  claim (result == 0s) == covers(windows, moment)
+  claim (result == 0s) == is_covered(windows, moment)
   claim if result > 0s {
     every window in windows { window.end <= moment or result <= window.start - moment }
   }
@@ -90,89 +95,100 @@ pub fn next_end(windows: [Window], moment: Moment) -> Moment? {
   windows.map(window => window.end).filter(end => end > moment).min()
 }
 
-// A link's windows, and how its probes stand to them.
+// A link's windows, and how its probes stand to them. The end of a window calls for a probe, and is
+// unsettled until one starts.
 pub type Calendar {
   pub readonly windows: List<Window>,
 
-  // The start of the watch, the last reload, or the last probe's start, or its finish in a window.
-  pub readonly since: Moment,
+  // The ends of `windows` up to this moment are settled, and only the later ones call for a probe.
+  pub readonly settled_to: Moment,
 
-  // The first end of an earlier file's window that no probe has followed yet.
+  // The first end that an earlier file's windows left unsettled.
   pub readonly owed_end: Moment? = none,
 
   // How the last probe stands. It goes back to clear once that's been judged, outside a window.
   pub readonly latest: Phase = :clear,
 }
 
-pub fn Calendar.new(windows: [Window], now: Moment) -> Calendar { Calendar { windows, since: now } }
+// A window that was over before the watch began calls for no probe.
+pub fn Calendar.new(windows: [Window], now: Moment) -> Calendar {
+  Calendar { windows, settled_to: now }
+}
 
-// Returns the earliest end of a window that no probe has followed yet.
-pub fn Calendar.next_end(self) -> Moment? {
-  end = next_end(@windows, @since) else return @owed_end
-  min(end, @owed_end else end)
+// Says whether a window, of this file or an earlier one, has ended by `now` with no probe since.
+pub spec fn Calendar.has_unsettled_end(self, now: Moment) -> Bool {
+  @owed_end is not none or has_end_between(@windows, @settled_to, now)
 }
 
 // Says whether a probe that begins now, outside a window, is the first after one. The times alone
 // can't show that, because the clock may have been set back.
-pub spec fn Calendar.has_ended(self, now: Moment) -> Bool {
-  @latest is not :clear
-    or @owed_end is not none
-    or any window in @windows { @since < window.end <= now }
+pub spec fn Calendar.follows_window(self, now: Moment) -> Bool {
+  @latest is not :clear or @has_unsettled_end(now)
 }
 
-// Returns the first end that has come by `now`, and that no probe has followed.
+// Says whether the last probe, if it finishes now, was under way at any moment of a window. It
+// began in one, finishes in one, or ran across the end of one.
+pub spec fn Calendar.meets_window(self, now: Moment) -> Bool {
+  @latest is :during or is_covered(@windows, now) or @has_unsettled_end(now)
+}
+
+// Returns the earliest end that's unsettled, whether it has come or not.
+pub fn Calendar.next_end(self) -> Moment? {
+  end = next_end(@windows, @settled_to) else return @owed_end
+  min(end, @owed_end else end)
+}
+
+// Returns the first unsettled end that has come by `now`.
 fn Calendar.end_by(self, now: Moment) -> Moment? {
   if @owed_end is not none { return @owed_end }
-  end = try next_end(@windows, @since)
+  end = try next_end(@windows, @settled_to)
   if end <= now { end } else { none }
 }
 
+// Records that no end up to `now` needs a probe any more.
+fn Calendar.settle(edit self, now: Moment) {
+  @settled_to = now
+  @owed_end = none
+}
+
 pub fn Calendar.start_probe(edit self, now: Moment) {
-  claim (@latest is :during) == covers(@windows, now)
-  claim (@latest is :ended) == (not covers(@windows, now) and (old self).has_ended(now))
-  claim @windows == old @windows and @since == now and @owed_end is none
+  claim (@latest is :during) == is_covered(@windows, now)
+  claim (@latest is :ended) == (not is_covered(@windows, now) and (old self).follows_window(now))
+  claim @windows == old @windows and @settled_to == now and @owed_end is none
 
   has_ended = @latest is not :clear or @end_by(now) is not none
   @latest = if covers(@windows, now) { :during } else if has_ended { :ended } else { :clear }
-  @since = now
-  @owed_end = none
+  @settle(now)
 }
 
 // A probe that was under way at any moment of a window may have been spoiled by the work, and says
 // nothing about the link after it. So it counts as `during`. If a probe finds nothing, leave this
 // out, and the next one takes its place as the first after a window.
 pub fn Calendar.finish_probe(edit self, now: Moment) -> Phase {
-  spec met_window = covers(old @windows, now)
-    or (old @owed_end) is not none
-    or any window in old @windows { old @since < window.end <= now }
-
-  claim result == if met_window { :during } else { old @latest }
+  claim result == if (old self).meets_window(now) { :during } else { old @latest }
   claim @latest == if result is :during { :during } else { :clear }
   claim @windows == old @windows
-  claim if covers(@windows, now) {
-    @since == now and @owed_end is none
+  claim if is_covered(@windows, now) {
+    @settled_to == now and @owed_end is none
   } else {
-    @since == old @since and @owed_end == old @owed_end
+    @settled_to == old @settled_to and @owed_end == old @owed_end
   }
 
-  is_in_window = covers(@windows, now)
-  phase: Phase = if is_in_window or @end_by(now) is not none { :during } else { @latest }
+  finishes_inside = covers(@windows, now)
+  phase: Phase = if finishes_inside or @end_by(now) is not none { :during } else { @latest }
   @latest = if phase is :during { :during } else { :clear }
 
   // No probe fitted between this window and any earlier one, so they count as one.
-  if is_in_window {
-    @since = now
-    @owed_end = none
-  }
+  if finishes_inside { @settle(now) }
 
   phase
 }
 
-// The old windows count up to `now`, and the new ones from then on.
+// The old windows count up to `now`, and the new ones from then on. So an end that the old ones
+// leave unsettled is still owed, and no end of the new ones up to `now` is.
 pub fn Calendar.reload(edit self, windows: [Window], now: Moment) {
-  spec had_ended = (old @owed_end) is not none
-    or any window in old @windows { old @since < window.end <= now }
-  spec is_cut_short = covers(old @windows, now) and not covers(windows, now)
+  spec had_ended = (old self).has_unsettled_end(now)
+  spec is_cut_short = is_covered(old @windows, now) and not is_covered(windows, now)
 
   // An end is owed just if an old window is over, and the probe for it is put no later.
   claim (@owed_end is not none) == (had_ended or is_cut_short)
@@ -182,10 +198,10 @@ pub fn Calendar.reload(edit self, windows: [Window], now: Moment) {
     @owed_end == now
   }
 
-  claim @windows == windows and @since == now and @latest == old @latest
+  claim @windows == windows and @settled_to == now and @latest == old @latest
 
   @owed_end = @end_by(now)
   if @owed_end is none and covers(@windows, now) and not covers(windows, now) { @owed_end = now }
   @windows = windows
-  @since = now
+  @settled_to = now
 }

@@ -46,8 +46,13 @@ test "windows that touch or overlap end together, in whatever order they're list
   windows = [between(25, 40), between(10, 20), between(20, 30)]
   expect phase_at(windows, 19, each(20, 30), 31) == :during
   expect phase_at(windows, 39, 40, 41) == :ended
-  expect next_end(windows, minute(20)) == minute(30)
+  expect next_end(merged(windows), minute(20)) == minute(40)
   expect next_end(windows, minute(40)) is none
+}
+
+// The program has no end inside another window, since it merges them as the file is read.
+test "next_end leaves merging to its caller, and returns the earliest end that it's given" {
+  expect next_end([between(25, 40), between(10, 20), between(20, 30)], minute(20)) == minute(30)
 }
 
 test "windows that touch, overlap or lie in another are merged, and a gap keeps them apart" {

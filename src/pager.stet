@@ -74,7 +74,7 @@ fn time_for_try(link: Str) -> Duration? {
   claim last Outboxes.windows(link) returned windows
     and last Clock.now returned now
     and match result {
-      none => any window in windows { window.start <= now < window.end }
+      none => maintenance.is_covered(windows, now)
       some(time) => time > 0s
         and every window in windows { window.end <= now or time <= window.start - now }
     }

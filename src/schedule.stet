@@ -35,7 +35,7 @@ pub fn Schedule.new(
 pub fn Schedule.pause(self, calendar: Calendar, now: Moment, tick: MonotonicTime) -> Duration {
   // It never sleeps more than its lag past the end of a window that no probe has followed yet.
   claim every window in calendar.windows {
-    window.end <= calendar.since or result <= max(window.end - now + @place.lag, 0s)
+    window.end <= calendar.settled_to or result <= max(window.end - now + @place.lag, 0s)
   }
 
   claim if calendar.owed_end is some(end) { result <= max(end - now + @place.lag, 0s) }
@@ -45,7 +45,7 @@ pub fn Schedule.pause(self, calendar: Calendar, now: Moment, tick: MonotonicTime
   claim 0s <= result <= max(@due - tick, 0s) + @timeout + @place.lag
   claim result == max(@due - tick, 0s)
     or any window in calendar.windows {
-      window.end > calendar.since
+      window.end > calendar.settled_to
         and window.start - now <= max(@due - tick, 0s)
         and result == max(window.end - now + @place.lag, 0s)
     }
@@ -53,11 +53,19 @@ pub fn Schedule.pause(self, calendar: Calendar, now: Moment, tick: MonotonicTime
 
   until_due = max(@due - tick, 0s)
   end = calendar.next_end() else return until_due
-  if calendar.windows.any(window => window.end == end and window.start - now > until_due) {
-    return until_due
-  }
+  could_hang_to_end = end - now <= until_due + @timeout
 
-  if end - now <= until_due + @timeout { max(end - now + @place.lag, 0s) } else { until_due }
+  // A window that's shorter than the timeout can end that soon and not have begun by the turn, and
+  // then it mustn't cost the turn. The end doesn't come with its window, since one that's owed from
+  // an earlier file may have none, so that's looked up.
+  begins_after_turn =
+    calendar.windows.any(window => window.end == end and window.start - now > until_due)
+
+  if could_hang_to_end and not begins_after_turn {
+    max(end - now + @place.lag, 0s)
+  } else {
+    until_due
+  }
 }
 
 // Records that a probe is starting. Turns that were missed aren't made up.
