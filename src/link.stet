@@ -2,7 +2,7 @@
 // a server. link_harms.stet proves what follows for a series of probes.
 import json { Json }
 import ./damping { Damper, Policy }
-import ./maintenance { Calendar, Window, is_covered }
+import ./maintenance { Calendar, Phase, Window, is_covered }
 
 pub type State = up | down
 pub State is Json
@@ -57,7 +57,6 @@ pub fn Link.reload(
   claim @state == old @state and @told == old @told and @failures == old @failures
   claim @damper.is_suppressed == old @damper.is_suppressed
   claim @is_end_in_doubt == old @is_end_in_doubt
-  claim @calendar.windows == windows
   claim @calendar == calendar_after(old @calendar, windows, now)
 
   claim if after.half_life == before.half_life {
@@ -138,41 +137,56 @@ pub fn Link.observe(edit self, probe: Probe, policy: Policy, down_after: DownAft
   }
 
   phase = @calendar.finish_probe(probe.finished)
-  (last_state, was_suppressed) = (@state, @damper.is_suppressed)
-  if probe.state is :down and @state != :down and @failures < down_after - 1 {
+  was_suppressed = @damper.is_suppressed
+  has_switched = @count_probe(probe.state, down_after)
+  has_outlasted = @track_doubt(probe.state, phase)
+
+  @damper.cool(policy, probe.tick)
+  if has_switched and not is_excused(phase, has_outlasted) { @damper.penalize(policy, probe.tick) }
+
+  reason = try @reason_to_tell(phase, has_outlasted, was_suppressed)
+  @told = @state
+  reason
+}
+
+// Counts a failure, or else takes what the probe found as the link's state. Says whether that's a
+// switch, which a first state isn't.
+fn Link.count_probe(edit self, found: State, down_after: DownAfter) -> Bool {
+  if found is :down and @state != :down and @failures < down_after - 1 {
     @failures += 1
-  } else {
-    @failures = 0
-    @state = probe.state
+    return false
   }
 
+  is_switch = @state is not none and @state != found
+  @failures = 0
+  @state = found
+  is_switch
+}
+
+// Follows a link that has failed every probe since a window ended. Says whether it's now down,
+// which makes that an outage that outlasted the window.
+fn Link.track_doubt(edit self, found: State, phase: Phase) -> Bool {
   is_failing_since_end =
-    probe.state is :down and (phase is :ended or (phase is :clear and @is_end_in_doubt))
+    found is :down and (phase is :ended or (phase is :clear and @is_end_in_doubt))
   has_outlasted = is_failing_since_end and @state == :down
   @is_end_in_doubt = is_failing_since_end and not has_outlasted
+  has_outlasted
+}
 
-  // A switch that's found as a window ends happened during it, so it's free too. So is one whose
-  // failures had begun by then.
-  has_switched = last_state is not none and @state != last_state
-  @damper.cool(policy, probe.tick)
-  if has_switched and phase is :clear and not has_outlasted { @damper.penalize(policy, probe.tick) }
+// Says whether a window spares a switch its penalty. One that's found as a window ends happened
+// during it, and so did one whose failures had begun by then.
+fn is_excused(phase: Phase, has_outlasted: Bool) -> Bool { phase is not :clear or has_outlasted }
 
-  state = try @state
-  is_news = not @damper.is_suppressed and @told != state
-  reason: Reason = match phase {
-    :during => return none
+// Returns why the team has to be told the link's state, if it does.
+fn Link.reason_to_tell(self, phase: Phase, has_outlasted: Bool, was_suppressed: Bool) -> Reason? {
+  is_news = @state is not none and @told != @state and not @damper.is_suppressed
+  match phase {
+    :during => none
     :ended | :clear if has_outlasted => :window_ended
-    :ended | :clear if not is_news => return none
+    :ended | :clear if not is_news => none
     :ended => :window_ended
-    :clear => if @told is none {
-      :first_probe
-    } else if was_suppressed {
-      :suppression_lifted
-    } else {
-      :switched
-    }
+    :clear if @told is none => :first_probe
+    :clear if was_suppressed => :suppression_lifted
+    :clear => :switched
   }
-
-  @told = state
-  reason
 }
