@@ -3,7 +3,8 @@
 import tasks
 import ./config { Config, Period, Site }
 import ./damping { Policy }
-import ./link { DownAfter, Link, Probe, Reason, State }
+import ./link { Link, Probe, Reason, State }
+import ./probe_log
 import ./schedule { Place, Schedule }
 
 pub shared port Links = Roster { reload, next_to_start, has, pause, start_probe, observe }
@@ -157,17 +158,9 @@ fn Roster.start_probe(edit self, key: Key, now: Moment, tick: MonotonicTime) -> 
   Target { url: entry.url, timeout }
 }
 
-// A link's state after a probe, why the team has to be told it, if it does, and what the log needs
-// to know.
-pub data Verdict {
-  state: State?,
-  reason: Reason?,
-  last_state: State?,
-  failures: Int,
-  down_after: DownAfter,
-  was_suppressed: Bool,
-  is_suppressed: Bool,
-} where reason is none or state is not none
+// A link's state after a probe, and why the team has to be told it, if it does.
+pub data Verdict { state: State?, reason: Reason?, for_log: probe_log.Change }
+  where reason is none or state is not none
 
 fn Roster.observe(edit self, key: Key, probe: Probe) -> Verdict? {
   claim (result is none) == ((old self).find(key) is none)
@@ -190,15 +183,8 @@ fn Roster.observe(edit self, key: Key, probe: Probe) -> Verdict? {
 
   (policy, down_after) = (@config.policy, @config.down_after)
   edit entry = @find(key) else return none
-  (last_state, was_suppressed) = (entry.link.state, entry.link.damper.is_suppressed)
+  before = probe_log.Status.of(entry.link)
   reason = entry.link.observe(probe, policy, down_after)
-  Verdict {
-    state: entry.link.state,
-    reason,
-    last_state,
-    failures: entry.link.failures,
-    down_after,
-    was_suppressed,
-    is_suppressed: entry.link.damper.is_suppressed,
-  }
+  for_log = probe_log.Change { before, after: probe_log.Status.of(entry.link), down_after }
+  Verdict { state: entry.link.state, reason, for_log }
 }

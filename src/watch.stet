@@ -7,6 +7,7 @@ import ./outbox { Outboxes }
 import ./pace { Turns }
 import ./pager { Pager }
 import ./pool
+import ./probe_log
 import ./roster { Key, Links }
 import ./stop
 
@@ -137,28 +138,16 @@ fn probe_until_stopped(key: Key) {
     if stop.is_due() { return }
 
     found = health.state_of(answer) else {
-      Log.line("{key.name} wasn't probed: {answer.describe()}")
+      probe_log.skipped(key.name, answer)
       continue
     }
 
     probe = Probe { state: found, finished: Clock.now(), tick: Clock.monotonic() }
     verdict = Links.observe(key, probe) else return
-    if verdict.failures > 0 {
-      Log.line(
-        "{key.name} had failure {verdict.failures} of {verdict.down_after}: {answer.describe()}"
-      )
-    }
-
-    state = verdict.state else continue  // A link with no state has nothing to tell.
-    if verdict.reason is some(reason) {
+    if (verdict.state, verdict.reason) is (some(state), some(reason)) {
       Outboxes.add(Notice.new(key.name, state, reason, probe.finished))
     }
 
-    if verdict.last_state != state { Log.line("{key.name} is {state.name}: {answer.describe()}") }
-    match (verdict.was_suppressed, verdict.is_suppressed) {
-      (false, true) => Log.line("{key.name} is flapping, so its notices are suppressed")
-      (true, false) => Log.line("{key.name} is no longer suppressed")
-      else => {}
-    }
+    probe_log.judged(key.name, answer, verdict.for_log)
   }
 }

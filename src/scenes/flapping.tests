@@ -21,6 +21,17 @@ test "a flapping link goes quiet, and its state is sent when that lifts, while a
   })
 }
 
+test "the log has each of a flapping link's switches, and both edges of its suppression" {
+  scene(() => {
+    watcher = Draft { names: ["leeds"] }.start()
+    watcher.answer("leeds", flapping + "^")
+    wait(1h)
+    expect watcher.logged_of("leeds")
+      == "is up, is down, is up, is down, is flapping, so its notices are suppressed, "
+        + "is up, is no longer suppressed"
+  })
+}
+
 test "a new half-life applies to what's left of a penalty" {
   scene(() => {
     draft = Draft { ..quick, penalty: 2000, half_life: 10s }
