@@ -57,27 +57,19 @@ WindowEntry is Json { null_is_none = false }
 // A file, and those of its urls that the program may now connect to.
 pub data Loaded { file: File, allowed: Map<Text, Setting> }
 
-const longest_turn = 5ms
+// Call this and `allow_urls` inside one settings.load.
+pub fn read(path: Path) -> File { settings.read_json<File>(path) }
 
-// Call this inside settings.load. Stet takes about 1 ms to allow each new url once it has
-// thousands, and probes would time out meanwhile. Nothing here may wait but a call on a file, so
-// with `takes_turns` it makes one now and then, just to let them run.
-pub fn read(path: Path, takes_turns: Bool) -> Loaded {
-  file = settings.read_json<File>(path)
-  var allowed = Map<Text, Setting>(), turn_began = Clock.monotonic()
-  for link in file.links {
+// Lets the program connect to the file's urls. With thousands of them that takes seconds, so it
+// calls `after_each` as it goes.
+pub fn File.allow_urls<E>(take self, after_each: fn() fails E) -> Loaded {
+  var allowed = Map<Text, Setting>()
+  for link in @links {
     if Setting.read(link.url) is some(address) { allowed[link.url] = address }
-    if takes_turns and Clock.monotonic() - turn_began > longest_turn {
-      // It's meant to be too large, and may have been replaced. The other reasons are a stop's.
-      _ = settings.read_file(path, max_bytes: 0) catch e {
-        if e.reason is :canceled | :other { fail e }
-      }
-
-      turn_began = Clock.monotonic()
-    }
+    after_each()
   }
 
-  Loaded { file, allowed }
+  Loaded { file: self, allowed }
 }
 
 pub fn Loaded.check(self) -> Config { @file.check(@allowed) }

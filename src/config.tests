@@ -22,7 +22,7 @@ with Fs, Disk, FileInfo, FileControl = FakeDisk.new()
 
 fn load(text: Str) -> Config {
   Fs.files["links.json"] = copy text.bytes
-  settings.load(() => read("links.json", takes_turns: false)).check()
+  settings.load(() => read("links.json").allow_urls(() => {})).check()
 }
 
 // Returns the complaint about the example with one part of it replaced.

@@ -11,11 +11,9 @@ pub data Options {
 
 pub Options is cli.Cli { config as "CONFIG" }
 
-pub fn read_config() -> config.Loaded {
-  settings.load(() => config.read(cli.given<Options>().config.path(), takes_turns: false))
-}
+pub fn config_path() -> Path { cli.given<Options>().config.path() }
 
-// Call this inside cores.without_blocking, so that other tasks run meanwhile.
-pub fn reread_config() -> config.Loaded {
-  settings.load(() => config.read(cli.given<Options>().config.path(), takes_turns: true))
+// This is for startup, when there are no probes to hold up. A reload uses reread.stet.
+pub fn read_config() -> config.Loaded {
+  settings.load(() => config.read(config_path()).allow_urls(() => {}))
 }

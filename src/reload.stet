@@ -1,12 +1,9 @@
 // Reads the file again at each SIGUSR1, while the watch goes on.
-import cores
 import sockets
-import system
-import ./config { Config }
 import ./open_files
-import ./options
 import ./outbox { Outboxes }
 import ./pager { Pager }
+import ./reread
 import ./roster { Links }
 import ./stop
 
@@ -24,14 +21,14 @@ fn reload(pager: Pager) {
   claim if fails { Outboxes.reload never called and Links.reload never called }
   claim Outboxes.reload.calls.size == Links.reload.calls.size
   claim before Links.reload(taken, _, _) {
-    last load returned some(loaded)
+    last reread.load returned some(loaded)
       and identical(taken, loaded)
       and open_files.check returned _
       and last Outboxes.reload(sites) returned _
       and sites == taken.sites
   }
 
-  config = load() else return
+  config = reread.load() else return
   if stop.is_due() { return }
 
   // Nothing waits from here on, so the whole file takes effect together.
@@ -39,26 +36,4 @@ fn reload(pager: Pager) {
   Outboxes.reload(config.sites)
   changes = Links.reload(config, Clock.now(), Clock.monotonic())
   Log.line("reloaded: {changes.added} added, {changes.removed} removed, {changes.kept} kept")
-}
-
-// Other tasks run meanwhile, so that neither a slow disk nor a long file holds up the probes. If a
-// stop cuts it short, it fails or returns none.
-fn load() -> Config? {
-  (loaded, warnings) = cores.without_blocking(() => {
-    var held = HeldLog {}
-    read = with Log = edit held { options.reread_config() }
-    (read, held.lines)
-  })
-
-  for line in warnings { Log.line(system.unquoted_line(line)) }
-  cores.compute(() => loaded.check())
-}
-
-// Code that runs in cores.without_blocking may not use the log's queue.
-type HeldLog { lines: List<Text> = [] }
-
-HeldLog is Log {
-  fn line(edit self, line: LogLine) { @lines.push(line) }
-  fn record(edit self, record: system.LogRecord) { @lines.push(record.text()) }
-  fn is_enabled(self, _level: system.LogLevel) -> Bool { true }
 }
