@@ -29,7 +29,7 @@
 - A probe that's under way at any moment of a window is in it. A switch that the first probe after a window finds earns no penalty, and nor does one at the end of a run of failures that includes that probe.
 - Penalties go on decaying during a window. Setting the date doesn't change them, and a restart forgets them.
 - A notice is retried for as long as the watcher runs, whatever the pager answers, and the link's later notices wait behind it in memory. Each try has 10 s, or until the link's next window begins if that's sooner. The delay doubles from 1 s to 1 minute, less some jitter, and a Retry-After is obeyed up to 10 minutes, except by the last try at a stop.
-- Every try waits for a turn, before its 10 s begin. Up to five go together, or 25 by plain http. First tries are taken in the order that they fell due, and so are retries, which get at least one turn in nine.
+- Every try waits for a slot in the pace of posts, before its 10 s begin. Up to five go together, or 25 by plain http. First tries are taken in the order that they fell due, and so are retries, which get at least one slot in nine.
 - A notice that's being retried when a window begins is held until the window ends, and at a stop it's listed as unsent and not tried. A post that leaves just before a window may arrive just after it has begun.
 - Suppression holds nothing back that was raised before it began.
 - A further signal doesn't cut short the last try at a stop, or the wait for a stalled log. SIGKILL and SIGQUIT end the watcher at once, with nothing listed and any waiting log lines lost, and so does a second Ctrl-C that comes while probes are still being dropped.

@@ -98,19 +98,19 @@ pub fn Pager.deliver(self, notice: Notice) -> Bool {
     last time_for_try(notice.link) returned some(time)
       and limit == time
       and (after stop.sleep(_) returned _ { time_for_try called })
-      and (after pace.wait_for_turn(_) returned _ { time_for_try called })
+      and (after pace.wait_for_slot(_) returned _ { time_for_try called })
       and after Pager.post(_, _, _) returned _ { time_for_try called }
   }
 
-  // Each try waits for a turn of its own, and doesn't save it for later.
+  // Each try waits for a slot of its own, and doesn't save it for later.
   claim before Pager.post(_, _, _) {
-    pace.wait_for_turn called
-      and (after stop.sleep(_) returned _ { pace.wait_for_turn called })
-      and after Pager.post(_, _, _) returned _ { pace.wait_for_turn called }
+    pace.wait_for_slot called
+      and (after stop.sleep(_) returned _ { pace.wait_for_slot called })
+      and after Pager.post(_, _, _) returned _ { pace.wait_for_slot called }
   }
 
   // Log.line may wake the log's task, but it has no time limit, so its provider can't wait.
-  claim never uses tasks except [stop.sleep, stop.is_due, pace.wait_for_turn, Pager.post, Log.line]
+  claim never uses tasks except [stop.sleep, stop.is_due, pace.wait_for_slot, Pager.post, Log.line]
 
   // It posts this notice alone, and never again once the pager has taken it.
   claim before Pager.post(_, posted, _) { posted == notice and not was_taken() }
@@ -122,12 +122,12 @@ pub fn Pager.deliver(self, notice: Notice) -> Bool {
 
   var failures = 0
   loop {
-    // A notice that a window holds takes no turns from the others.
+    // A notice that a window holds takes no slots from the others.
     while time_for_try(notice.link) is none {
       if not stop.sleep(1s) { return false }
     }
 
-    pace.wait_for_turn(is_first_try: failures == 0)
+    pace.wait_for_slot(is_first_try: failures == 0)
     if stop.is_due() { return false }
 
     timeout = time_for_try(notice.link) else continue  // A window may have begun meanwhile.

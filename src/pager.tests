@@ -4,7 +4,7 @@ import ./config { Site }
 import ./maintenance { Window }
 import ./outbox { Mailroom }
 
-with Http = FakeHttp {}, pace.Turns = pace.steady(is_https: true)
+with Http = FakeHttp {}, pace.Slots = pace.steady(is_https: true)
 
 fn holding(windows: [Window]) -> Mailroom {
   Mailroom.new([Site { name: "leeds", health_url: "http://leeds.example/health", windows }])
@@ -60,10 +60,10 @@ test "a notice is held from the first moment of a window until its end" {
   expect start + 1m <= Clock.now() < start + 1m + 1.1s
 }
 
-test "a notice whose window begins while it waits for its turn is held" {
+test "a notice whose window begins while it waits for its slot is held" {
   Http.replies = [web.reply(202)]
   start = Clock.now() + 1s
-  pace.Turns.pause(2s)
+  pace.Slots.pause(2s)
   expect deliver_outage([Window { start, end: start + 1m }])
   expect Clock.now() >= start + 1m and Http.sent.size == 1
 }

@@ -4,7 +4,7 @@ import ./health
 import ./link { Probe }
 import ./notice { Notice }
 import ./outbox { Outboxes }
-import ./pace { Turns }
+import ./pace { Slots }
 import ./pager { Pager }
 import ./pool
 import ./probe_log
@@ -17,7 +17,7 @@ pub const last_call = 5s
 // Watches every link until it's canceled. Probing never waits for the pager. The notices wait in
 // the link's outbox, and go out in order.
 pub fn run(pager: Pager) {
-  with Turns = pace.steady(pager.is_https()) {
+  with Slots = pace.steady(pager.is_https()) {
     _ = tasks.all(
       () => pool.run(
         outbox.needs_sender,
@@ -32,7 +32,7 @@ pub fn run(pager: Pager) {
 // Gives the pager a last chance at the outboxes, and returns the notices that it didn't accept.
 pub fn last_try(pager: Pager) -> List<Notice> {
   backlogs = Outboxes.backlogs()
-  unsent = with Turns = pace.unlimited() {
+  unsent = with Slots = pace.unlimited() {
     tasks.uncanceled(last_call, () => tasks.map(backlogs, backlog => flush(backlog, pager)))
   }
 

@@ -166,7 +166,7 @@ test "however notices fall due together, an https pager gets them all, and never
   })
 }
 
-test "a stop's last try doesn't wait for turns" {
+test "a stop's last try doesn't wait for slots" {
   scene(pager: :https, () => {
     watcher = start_backlog(site_names(40), :retry_after)
     watcher.signal(:term)
