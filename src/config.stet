@@ -7,6 +7,7 @@ import web
 import ./damping { Points, Policy }
 import ./link { DownAfter }
 import ./maintenance { Window }
+import ./refusal { Refusal }
 
 pub data Config {
   interval: Period,
@@ -18,12 +19,6 @@ pub data Config {
 
 pub data Site { name: Text, health_url: Url, windows: List<Window> }
 pub type Period = Duration where it > 0s
-
-pub data Invalid { reason: LogLine }
-
-pub Invalid is Shown {
-  fn text(self) -> LogLine { @reason }
-}
 
 // ## The file, as it's written
 
@@ -105,11 +100,11 @@ fn File.check(self, allowed: Map<Text, Setting>) -> Config {
       and result.policy.resume_below == @damping.resume_below
   }
 
-  if @links.is_empty() { fail Invalid { reason: "there are no links to watch" } }
+  if @links.is_empty() { fail Refusal { reason: "there are no links to watch" } }
 
   var names = Set<Text>()
   for link in @links {
-    if not names.add(link.name) { fail Invalid { reason: "two links are named {link.name}" } }
+    if not names.add(link.name) { fail Refusal { reason: "two links are named {link.name}" } }
   }
 
   for window in @windows { window.check(names) }
@@ -140,9 +135,9 @@ fn File.check(self, allowed: Map<Text, Setting>) -> Config {
 // The client won't send to every URL that parses, and such a link would always look down.
 fn LinkEntry.health_url(self, allowed: Map<Text, Setting>) -> Url {
   url = (if allowed.get(@url) is some(address) { settings.parse_url(address) } else { none })
-    else fail Invalid { reason: "the url of {@name} must be an http or https address" }
+    else fail Refusal { reason: "the url of {@name} must be an http or https address" }
   _ = web.site(url) catch e {
-    fail Invalid { reason: "the url of {@name} can't be probed: {e}" }
+    fail Refusal { reason: "the url of {@name} can't be probed: {e}" }
   }
 
   url
@@ -151,11 +146,11 @@ fn LinkEntry.health_url(self, allowed: Map<Text, Setting>) -> Url {
 fn WindowEntry.check(self, known: Set<Text>) {
   names = @links else return
   if names.is_empty() {
-    fail Invalid { reason: "the window at {@start} has an empty list of links" }
+    fail Refusal { reason: "the window at {@start} has an empty list of links" }
   }
 
   if names.first_where(name => not known.has(name)) is some(name) {
-    fail Invalid { reason: "the window at {@start} names {name}, which isn't a link" }
+    fail Refusal { reason: "the window at {@start} names {name}, which isn't a link" }
   }
 }
 
@@ -178,5 +173,5 @@ fn windows_of(name: Str, bookings: [Booking]) -> List<Window> {
 
 fn period(field: Str, text: Str) -> Period {
   if time.parse_duration(text) is some(length) and length > 0s { return length }
-  fail Invalid { reason: "{field} must be a length of time above 0, such as 30s or 15m" }
+  fail Refusal { reason: "{field} must be a length of time above 0, such as 30s or 15m" }
 }

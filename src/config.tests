@@ -175,5 +175,5 @@ test "a null is refused wherever it is, and never taken for a field that's left 
 
 test "a file with no links is refused" {
   (before, _) = example.cut_text(`"links"`)
-  expect load(before + `"links": []}`) fails Invalid { .. }
+  expect load(before + `"links": []}`) fails Refusal { .. }
 }

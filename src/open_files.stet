@@ -1,7 +1,8 @@
 // Counts the open files that the watcher needs, so that hung calls can never take them all.
 import unix
-import ./config { Config, Invalid }
+import ./config { Config }
 import ./pager { Pager }
+import ./refusal { Refusal }
 
 const for_the_runtime = 64
 
@@ -18,7 +19,7 @@ pub fn check(config: Config, pager: Pager, removed: Size = 0) {
     "these links, and {removed} removed with unsent notices,"
   }
 
-  fail Invalid { reason: "{links} need {count} open files, and the limit is {allowed}" }
+  fail Refusal { reason: "{links} need {count} open files, and the limit is {allowed}" }
 }
 
 // Returns how many it takes for every link to have a probe and a post hanging at once.

@@ -3,11 +3,11 @@ import backoff
 import json
 import settings
 import web
-import ./config { Invalid }
 import ./maintenance
 import ./notice { Notice }
 import ./outbox { Outboxes }
 import ./pace
+import ./refusal { Refusal }
 import ./stop
 
 const attempt_timeout = 10s
@@ -24,7 +24,7 @@ pub fn from_env() -> Pager {
   // The client would refuse this too, but with advice that's meant for a programmer.
   if settings.url("PAGER_URL") is some(url) {
     _ = web.origin_for_secrets(url) catch _ {
-      fail Invalid { reason: "PAGER_URL has to be https unless it's on this machine" }
+      fail Refusal { reason: "PAGER_URL has to be https unless it's on this machine" }
     }
   }
 
