@@ -7,6 +7,7 @@ import web
 import ./damping { Points, Policy }
 import ./link { DownAfter }
 import ./maintenance { Window }
+import ./period { Period }
 import ./refusal { Refusal }
 
 pub data Config {
@@ -18,7 +19,6 @@ pub data Config {
 } where sites.size > 0
 
 pub data Site { name: Text, health_url: Url, windows: List<Window> }
-pub type Period = Duration where it > 0s
 
 // ## The file, as it's written
 
@@ -119,12 +119,12 @@ fn File.check(self, allowed: Map<Text, Setting>) -> Config {
   }
 
   Config {
-    interval: period("probe.interval", @probe.interval),
-    timeout: period("probe.timeout", @probe.timeout),
+    interval: parse_period("probe.interval", @probe.interval),
+    timeout: parse_period("probe.timeout", @probe.timeout),
     down_after: @probe.down_after,
     policy: Policy {
       penalty: @damping.penalty,
-      half_life: period("damping.half_life", @damping.half_life),
+      half_life: parse_period("damping.half_life", @damping.half_life),
       suppress_above: @damping.suppress_above,
       resume_below: @damping.resume_below,
     },
@@ -171,7 +171,7 @@ fn windows_of(name: Str, bookings: [Booking]) -> List<Window> {
   maintenance.merged(own)
 }
 
-fn period(field: Str, text: Str) -> Period {
+fn parse_period(field: Str, text: Str) -> Period {
   if time.parse_duration(text) is some(length) and length > 0s { return length }
   fail Refusal { reason: "{field} must be a length of time above 0, such as 30s or 15m" }
 }

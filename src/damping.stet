@@ -1,12 +1,12 @@
 // Flap damping: each switch adds to a penalty that decays, and two thresholds decide from it
 // whether a link is suppressed.
+import ./period { Period }
 
 pub type Points = Int where it > 0, "must be more than 0"
-pub type HalfLife = Duration where it > 0s
 
 pub data Policy {
   penalty: Points,  // what each switch adds
-  half_life: HalfLife,
+  half_life: Period,
   suppress_above: Points,
   resume_below: Points,
 }

@@ -10,7 +10,7 @@ import ./stop
 const max_waiting = 10_000
 
 // How long an exit waits for standard error to take the lines that are left.
-const last_call = 5s
+const max_wait_at_exit = 5s
 
 // How often waiting lines are offered again. A stream that's broken can't say when it's mended.
 const retry_delay = 10ms
@@ -29,11 +29,16 @@ fn Writer.is_empty(self) -> Bool { @lines.is_empty() }
 
 fn Writer.add(edit self, line: Str) {
   @lines.add(line)
-  if @flush() is not :caught_up { line_is_waiting.wake_all() }
+  @write_now_or_later()
 }
 
 fn Writer.keep(edit self, line: Str) {
   @lines.keep(line)
+  @write_now_or_later()
+}
+
+// What standard error won't take at once is left to `flush_until_stopped`.
+fn Writer.write_now_or_later(edit self) {
   if @flush() is not :caught_up { line_is_waiting.wake_all() }
 }
 
@@ -76,7 +81,7 @@ pub fn flush_during(work: fn() -> u8) -> u8 {
   exit_code = tasks.cancel_when(work, flush_until_stopped)
 
   // A signal would lose the last lines, and take the place of the exit code.
-  sockets.ignore_signals([:int, :term, :hup], () => tasks.limit_waits(last_call, () => {
+  sockets.ignore_signals([:int, :term, :hup], () => tasks.limit_waits(max_wait_at_exit, () => {
     while Unwritten.flush() is :stalled and stop.sleep(retry_delay) {}
   }))
 

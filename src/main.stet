@@ -24,15 +24,23 @@ import ./reload
 import ./roster { Links, Roster }
 import ./watch
 
-// The claims on these functions cover the whole program, since there's no way round them.
+// Only probes and posts reach other machines, but Stet counts the log's writes as the network too.
+// That takes two claims. The first names all who use the network, but would let the log connect.
+// The second says who may connect, listen or look up a host, but lets anyone use what's open.
 claim never uses network except [health.ask, pager.Pager.post, StandardError.write]
 claim never uses network except [health.ask, pager.Pager.post, network.io]
+
+// The claims on these functions cover the whole program, since there's no way round them.
 claim never uses pager.Pager.post except [pager.Pager.deliver]
-claim never uses pager.Pager.deliver except [watch.send_from, watch.flush]
+claim never uses pager.Pager.deliver except [watch.send_from, watch.send_backlog]
 
 // Outside `run` there's no queue, so these would hold up every task until standard error is read.
 claim never uses Log except [run, StandardError.write]
 claim never uses Stderr except [StandardError.write]
+
+// A stop that took longer than this would be killed by its signal, with nothing listed. So it has
+// the whole of the last try, and as long again to drop the probes and list what's unsent.
+const stop_grace = watch.last_try_timeout * 2
 
 fn main() -> u8 {
   with ErrorStream = StandardError.open() { run_with_log() }
@@ -63,7 +71,7 @@ fn run(signals: sockets.SignalQueue) -> u8 {
 
   Log.line("links to watch: {setup.sites.size}")
 
-  (exit_code, _) = sockets.until_signal([:int, :term, :hup], watch.last_call * 2, () => {
+  (exit_code, _) = sockets.until_signal([:int, :term, :hup], stop_grace, () => {
     // The client would log each probe that fails, where the watch logs none once its link is down.
     with Http = client.new_pool(quiet: true), Outboxes = Mailroom.new(setup.sites) {
       with Links = Roster.new(setup, Clock.now(), Clock.monotonic()) {

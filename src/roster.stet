@@ -1,9 +1,10 @@
 // The links that are being watched, and all that's known of each. Nothing here waits, so no task
 // can see a change half made.
 import tasks
-import ./config { Config, Period, Site }
+import ./config { Config, Site }
 import ./damping { Policy }
 import ./link { Link, Probe, Reason, State }
+import ./period { Period }
 import ./probe_log
 import ./schedule { Place, Schedule }
 

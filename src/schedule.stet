@@ -1,6 +1,6 @@
 // Says when a link is next probed: at a steady interval, and also as each of its windows ends.
-import ./config { Period }
 import ./maintenance { Calendar }
+import ./period { Period }
 
 // How far apart the links are probed as a window ends. If they all went at once, their TLS
 // handshakes would queue until they timed out, and healthy links would look down.

@@ -12,7 +12,7 @@ import ./roster { Key, Links }
 import ./stop
 
 // How long a stop waits for the pager to take the notices that are left.
-pub const last_call = 5s
+pub const last_try_timeout = 5s
 
 // Watches every link until it's canceled. Probing never waits for the pager. The notices wait in
 // the link's outbox, and go out in order.
@@ -33,7 +33,10 @@ pub fn run(pager: Pager) {
 pub fn last_try(pager: Pager) -> List<Notice> {
   backlogs = Outboxes.backlogs()
   unsent = with Slots = pace.unlimited() {
-    tasks.uncanceled(last_call, () => tasks.map(backlogs, backlog => flush(backlog, pager)))
+    tasks.uncanceled(
+      last_try_timeout,
+      () => tasks.map(backlogs, backlog => send_backlog(backlog, pager)),
+    )
   }
 
   unsent.flat_map(notices => notices)
@@ -57,7 +60,7 @@ fn send_from(first: Notice, pager: Pager) {
 spec fn delivered_count() -> Int { Pager.deliver.calls.count(call => call.result == true) }
 
 // Delivers notices in order until time runs out, and returns the rest.
-fn flush(backlog: [Notice], pager: Pager) -> List<Notice> {
+fn send_backlog(backlog: [Notice], pager: Pager) -> List<Notice> {
   // A notice is only tried once all those before it were taken, and just the rest are returned.
   claim before Pager.deliver(_, notice) { backlog.get(delivered_count()) == notice }
   claim result == backlog[delivered_count()..]
