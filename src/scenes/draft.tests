@@ -3,8 +3,8 @@ import json
 import server/scenarios { peer_address, start_command, wait, write_file }
 import ./watcher { Watcher }
 
-// A file with README.md's damping numbers, so a third quick switch suppresses a link for about
-// 30 minutes. A setting that's none is left out, and then a link is probed every 10 s, for 3 s.
+// A file for the watcher. With these damping numbers, a third quick switch suppresses a link for
+// about 30 minutes. A setting that's none is left out, for an interval of 10 s or a timeout of 3 s.
 pub data Draft {
   names: List<Text> = ["leeds", "york"],
   moved: List<Text> = [],  // the links whose urls lead to the site "elsewhere"
